@@ -1,0 +1,33 @@
+// Boards for the other tests to work on.
+import ./board { Blade, Board, Place, Position, Slot, Turbine }
+import ./units { Mass, Name }
+
+pub fn slot(turbine: Name, position: Position) -> Place { :rotor(Slot { turbine, position }) }
+
+pub fn turbine(name: Name) -> Turbine { Turbine { name, blade_type: "LM37", tolerance: 50 } }
+
+// Its balance point is at 10 m, so each kilogram adds 10 kg·m.
+pub fn blade(serial: Name, mass: Mass, place: Place) -> Blade {
+  Blade { serial, blade_type: "LM37", mass, balance_point: 10, now: place, planned: place }
+}
+
+// Turbines T1, T2 and so on, whose blades 1A, 1B, 1C, 2A and so on all weigh 6,000 kg.
+pub fn full_farm(turbine_count: Int) -> Board {
+  var farm = Board.new()
+  for number in 1..=turbine_count {
+    farm.add_turbine(turbine("T{number}"))
+    for position in Position.all {
+      farm.add_blade(blade("{number}{position.letter}", 6000, slot("T{number}", position)))
+    }
+  }
+
+  farm
+}
+
+pub fn index_of(farm: Board, serial: Str) -> Size {
+  farm.blades.find_where(each => each.serial == serial) else panic("there's no blade {serial}")
+}
+
+pub fn find(farm: Board, serial: Str) -> Blade { farm.blades[index_of(farm, serial)] }
+
+pub fn move(edit farm: Board, serial: Str, to: Place) { farm.move(index_of(farm, serial), to) }
