@@ -1,0 +1,146 @@
+// The order in which the crane visits turbines.
+//
+// A turbine can be done in one visit if the crane has already been to every turbine that gives it a
+// blade. Where turbines give each other blades in a cycle, one of them has to be visited twice:
+// once to remove blades, and again to fit them. So the shortest route visits twice the fewest
+// turbines that break every cycle, which is a minimum feedback vertex set.
+import graph
+
+// A blade goes from the first turbine to the second. Turbines are numbered from 0.
+pub type Transfer = (Int, Int)
+
+// When the crane removes a turbine's blades and when it fits them, as positions in the route.
+pub data Stops { remove: Size, fit: Size }
+
+// `stops` has an item for each turbine. `is_shortest` is false if the search was cut short.
+pub data Route { stops: List<Stops>, is_shortest: Bool }
+
+// The exact search takes exponential time, and runs after every move. So once it has looked at this
+// many transfers in one tangle, it keeps to its first guesses.
+const usual_effort = 300_000
+
+type Search { effort_left: Int, is_exact: Bool = true }
+
+pub fn find(turbine_count: Size, transfers: [Transfer], effort: Int = usual_effort) -> Route {
+  between = transfers.filter(((from, to)) => from != to)
+  var visited_twice = Set<Int>(), is_shortest = true
+  for tangle in tangles(Set.of(between).keys()) {
+    var search = Search { effort_left: effort }
+    visited_twice.extend(search.break_cycles(tangle))
+    if not search.is_exact { is_shortest = false }
+  }
+
+  var tour = Tour {
+    donors: List.filled(turbine_count, List<Int>()),
+    visited_twice,
+    removed_at: Map(),
+    fitted_at: Map(),
+  }
+
+  for (from, to) in between { tour.donors[to].push(from) }
+  for turbine in 0..turbine_count { tour.finish(turbine) }
+
+  stops = List.filled_by(turbine_count, turbine => {
+    Stops { remove: tour.removed_at[turbine], fit: tour.fitted_at[turbine] }
+  })
+
+  Route { stops, is_shortest }
+}
+
+// A route that's being laid out. `donors` lists the turbines that give each one a blade.
+type Tour {
+  donors: List<List<Int>>,
+  visited_twice: Set<Int>,
+  removed_at: Map<Int, Size>,
+  fitted_at: Map<Int, Size>,
+  length: Size = 0,
+}
+
+// Visits a turbine's donors and then the turbine itself. The recursion ends because every cycle has
+// a turbine that's visited twice.
+fn Tour.finish(edit self, turbine: Int) {
+  if @fitted_at.has(turbine) { return }
+  for donor in copy @donors[turbine] {
+    if not @visited_twice.has(donor) {
+      @finish(donor)
+    } else if not @removed_at.has(donor) {
+      @removed_at[donor] = @length
+      @length += 1
+    }
+  }
+
+  if not @removed_at.has(turbine) { @removed_at[turbine] = @length }
+  @fitted_at[turbine] = @length
+  @length += 1
+}
+
+// Returns the transfers that are on cycles, in groups that have no turbine in common.
+fn tangles(transfers: [Transfer]) -> List<List<Transfer>> {
+  turbines = Set.of(transfers.flat_map(((from, to)) => [from, to])).keys()
+  var group_of = Map<Int, Int>()
+  for group, members in graph.strongly_connected_components(turbines, transfers) {
+    for turbine in members { group_of[turbine] = group }
+  }
+
+  on_cycles = transfers.filter(((from, to)) => group_of[from] == group_of[to])
+  on_cycles.group_by(((from, _)) => group_of[from]).values()
+}
+
+// Returns turbines that break all the cycles, and as few as it can find.
+fn Search.break_cycles(edit self, transfers: [Transfer]) -> List<Int> {
+  @effort_left -= transfers.size
+  var chosen = List<Int>()
+  for tangle in tangles(transfers) { chosen.append(@break_tangle(tangle)) }
+  chosen
+}
+
+fn Search.break_tangle(edit self, tangle: [Transfer]) -> List<Int> {
+  if tangle.first_where(((from, to)) => from == to) is some((looped, _)) {
+    return @break_at(tangle, looped)
+  }
+
+  var given = Map<Int, Int>(), received = Map<Int, Int>()
+  for (from, to) in tangle {
+    given.increment(from)
+    received.increment(to)
+  }
+
+  // If a turbine has only one donor or one recipient, that one is on all of its cycles, and so is
+  // at least as good a choice.
+  turbines = given.keys()
+  if turbines.first_where(turbine => min(given[turbine], received[turbine]) == 1) is some(minor) {
+    return @break_cycles(bypass(tangle, minor))
+  }
+
+  busiest = turbines.max_by(turbine => given[turbine] * received[turbine])
+    else panic("a tangle isn't empty")
+  with_busiest = @break_at(tangle, busiest)
+  if @effort_left <= 0 {
+    @is_exact = false
+    return with_busiest
+  }
+
+  without_busiest = @break_cycles(bypass(tangle, busiest))
+  if without_busiest.size < with_busiest.size { without_busiest } else { with_busiest }
+}
+
+fn Search.break_at(edit self, tangle: [Transfer], turbine: Int) -> List<Int> {
+  var chosen = @break_cycles(without(tangle, turbine))
+  chosen.push(turbine)
+  chosen
+}
+
+fn without(transfers: [Transfer], turbine: Int) -> List<Transfer> {
+  transfers.filter(((from, to)) => from != turbine and to != turbine)
+}
+
+// Rules a turbine out as a choice, but keeps its cycles, by joining its donors to its recipients.
+fn bypass(transfers: [Transfer], turbine: Int) -> List<Transfer> {
+  var joined = Set.of(without(transfers, turbine))
+  outgoing = transfers.filter(((from, _)) => from == turbine)
+  for (donor, _) in transfers.filter(((_, to)) => to == turbine) {
+    for (_, recipient) in outgoing { joined.add((donor, recipient)) }
+  }
+
+  joined.keys()
+}
