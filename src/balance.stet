@@ -22,6 +22,8 @@ pub table Verdict | label: Str {
 // Only a rotor with three blades has an imbalance.
 pub data Rotor { verdict: Verdict, imbalance: KilogramMetres? }
 
+pub const incomplete = Rotor { verdict: :incomplete, imbalance: none }
+
 pub fn static_moment(blade: Blade) -> StaticMoment { blade.mass.units * blade.balance_point.units }
 
 // The static moment to the nearest 0.1 kg·m, for showing.
@@ -91,7 +93,7 @@ pub proof fn no_odd_one_out(a: Int, b: Int, c: Int, tenths: Int) {
   }
 }
 
-fn judge_set(turbine: Turbine, a: Blade, b: Blade, c: Blade) -> Rotor {
+pub fn judge_set(turbine: Turbine, a: Blade, b: Blade, c: Blade) -> Rotor {
   claim (result.verdict is :passes) == is_good_set(turbine, a, b, c)
 
   net = imbalance(static_moment(a), static_moment(b), static_moment(c))
@@ -126,7 +128,6 @@ pub fn judge(farm: Board, turbine: Turbine) -> Rotor {
     }
   }
 
-  incomplete = Rotor { verdict: :incomplete, imbalance: none }
   a = farm.find_planned(turbine.place(:a)) else return incomplete
   b = farm.find_planned(turbine.place(:b)) else return incomplete
   c = farm.find_planned(turbine.place(:c)) else return incomplete

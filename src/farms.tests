@@ -31,3 +31,29 @@ pub fn index_of(farm: Board, serial: Str) -> Size {
 pub fn find(farm: Board, serial: Str) -> Blade { farm.blades[index_of(farm, serial)] }
 
 pub fn move(edit farm: Board, serial: Str, to: Place) { farm.move(index_of(farm, serial), to) }
+
+pub type Few = Int where 0 <= it < 12
+
+// Moves one of `mixed_farm`'s blades to one of its places.
+pub data Move { blade: Few, place: Few }
+
+pub fn mixed_place(number: Few) -> Place {
+  match number {
+    9 | 10 => :yard
+    11 => :shop
+    else => slot("T{number / 3 + 1}", Position.all[number % 3])
+  }
+}
+
+// Three turbines, of which T3 has a gap at C, with three blades in the yard and one in the shop.
+pub fn mixed_farm(moves: [Move]) -> Board {
+  var farm = Board.new()
+  for number in 1..=3 { farm.add_turbine(turbine("T{number}")) }
+  for number in 0..12 {
+    place = if number == 8 { Place.yard } else { mixed_place(number) }
+    farm.add_blade(blade("B{number}", Mass.units(60_000 + number * number * 7 % 100), place))
+  }
+
+  for step in moves { farm.move(step.blade, mixed_place(step.place)) }
+  farm
+}

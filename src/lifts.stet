@@ -1,0 +1,126 @@
+// The crane work that turns the blades' present arrangement into the planned one.
+import ./board { Blade, Board, Place, Slot }
+import ./route { Stops }
+import ./units { Name }
+
+pub type Action = remove | fit
+
+// `blade` is an index into the board's blades.
+pub data Lift { blade: Size, action: Action, slot: Slot }
+
+// `is_fewest` is false if some other order might need fewer visits.
+pub data LiftList { lifts: List<Lift>, is_fewest: Bool }
+
+pub data CraneWork { lifts: Int, visits: Int, is_fewest: Bool }
+
+// Whether this blade has to be taken from that position, or fitted to it.
+spec fn calls_for(blade: Blade, action: Action, slot: Slot) -> Bool {
+  blade.now != blade.planned
+    and :rotor(slot) == if action is :remove { blade.now } else { blade.planned }
+}
+
+spec fn has_lift(lifts: [Lift], blade: Int, action: Action) -> Bool {
+  any lift in lifts { lift.blade == blade and lift.action == action }
+}
+
+spec fn has_only_needed_lifts(lifts: [Lift], blades: [Blade]) -> Bool {
+  every lift in lifts {
+    lift.blade < blades.size and calls_for(blades[lift.blade], lift.action, lift.slot)
+  }
+}
+
+spec fn has_every_needed_lift(lifts: [Lift], blades: [Blade]) -> Bool {
+  every index, blade in blades {
+    if blade.now != blade.planned {
+      (blade.now is not :rotor(_) or has_lift(lifts, index, :remove))
+        and (blade.planned is not :rotor(_) or has_lift(lifts, index, :fit))
+    }
+  }
+}
+
+spec fn has_no_repeats(lifts: [Lift]) -> Bool {
+  every i, one in lifts {
+    every j, other in lifts { i == j or one != other }
+  }
+}
+
+// Before each fitting, that blade has come off its old rotor, and so has the one in its way.
+spec fn removes_before_fitting(lifts: [Lift], blades: [Blade]) -> Bool {
+  every at, lift in lifts {
+    every index, blade in blades {
+      if lift.action is :fit
+          and blade.now is :rotor(slot)
+          and (index == lift.blade or slot == lift.slot) {
+        any earlier in 0..at {
+          lifts[earlier].blade == index and lifts[earlier].action is :remove
+        }
+      }
+    }
+  }
+}
+
+pub fn plan(farm: Board) -> LiftList {
+  // **No idle lifts.** A blade that ends where it began is never lifted.
+  claim has_only_needed_lifts(result.lifts, farm.blades)
+
+  // **Nothing missed.** Every other blade is removed once and fitted once, as its places call for.
+  claim has_every_needed_lift(result.lifts, farm.blades) and has_no_repeats(result.lifts)
+
+  // **Remove first.**
+  claim removes_before_fitting(result.lifts, farm.blades)
+
+  timetable = Timetable.new(farm)
+  lifts = needed_lifts(farm.blades).sorted_by(lift => timetable.turn(lift, farm.blades[lift.blade]))
+  LiftList { lifts, is_fewest: timetable.is_shortest }
+}
+
+fn needed_lifts(blades: [Blade]) -> List<Lift> {
+  claim has_only_needed_lifts(result, blades) and has_every_needed_lift(result, blades)
+  claim has_no_repeats(result)
+
+  var lifts = List<Lift>()
+  for index, blade in blades {
+    invariant has_only_needed_lifts(lifts, blades[..index]) and has_no_repeats(lifts)
+    invariant has_every_needed_lift(lifts, blades[..index])
+
+    if blade.now == blade.planned { continue }
+    if blade.now is :rotor(slot) { lifts.push(Lift { blade: index, action: :remove, slot }) }
+    if blade.planned is :rotor(slot) { lifts.push(Lift { blade: index, action: :fit, slot }) }
+  }
+
+  lifts
+}
+
+// The crane's route, by turbine name.
+type Timetable { stops: Map<Name, Stops>, is_shortest: Bool }
+
+fn Timetable.new(farm: Board) -> Timetable {
+  var numbers = Map<Name, Int>(), transfers = List<route.Transfer>()
+  for number, turbine in farm.turbines { numbers[turbine.name] = number }
+  for blade in farm.blades {
+    if blade.now is :rotor(from) and blade.planned is :rotor(to) and from.turbine != to.turbine {
+      transfers.push((numbers[from.turbine], numbers[to.turbine]))
+    }
+  }
+
+  found = route.find(farm.turbines.size, transfers)
+  stops = Map.of_pairs(numbers.map((name, number) => (copy name, found.stops[number])))
+  Timetable { stops, is_shortest: found.is_shortest }
+}
+
+// A lift's place in the order of work. At each stop, removals come first. A fitting also waits for
+// the removals that it depends on, so a poor route could cost visits, but can't make the list
+// unsafe.
+fn Timetable.turn(self, lift: Lift, blade: Blade) -> Int {
+  here = @stops[lift.slot.turbine]
+  if lift.action is :remove { return 2 * here.remove }
+  blade_is_free = if blade.now is :rotor(from) { @stops[from.turbine].remove } else { 0 }
+  2 * max(here.fit, max(here.remove, blade_is_free)) + 1
+}
+
+// Splits the list wherever the crane moves to another turbine.
+pub fn LiftList.visits(self) -> List<[Lift]> { @lifts.chunks_by(lift => copy lift.slot.turbine) }
+
+pub fn LiftList.work(self) -> CraneWork {
+  CraneWork { lifts: @lifts.size, visits: @visits().size, is_fewest: @is_fewest }
+}
