@@ -51,7 +51,12 @@ fn is_real(place: Place, turbines: [Turbine]) -> Bool {
 }
 
 // Why a change to the board was refused.
-pub type Refusal = serial_taken(Name) | name_taken(Name) | no_such_turbine | occupied(by: Name)
+pub type Refusal =
+  | serial_taken(Name)
+  | name_taken(Name)
+  | no_such_turbine
+  | occupied(by: Name)
+  | has_blades
 
 pub fn Board.new() -> Board { Board {} }
 
@@ -125,4 +130,108 @@ pub fn Board.move(edit self, index: Size, to: Place) {
   }
 
   @blades[index].planned = to
+}
+
+// Corrects a blade's details, as after it's weighed again. It stays where it is.
+pub fn Board.revise_blade(edit self, index: Size, revised: Blade) {
+  require index < @blades.size
+  require revised.now == @blades[index].now and revised.planned == @blades[index].planned
+
+  claim @turbines == old @turbines and @blades.size == old @blades.size
+  claim every i, before in old @blades {
+    @blades[i] == if succeeds and i == index { revised } else { before }
+  }
+
+  if @blades.find_where(other => other.serial == revised.serial) is some(holder)
+      and holder != index {
+    fail Refusal.serial_taken(revised.serial)
+  }
+
+  @blades[index] = revised
+}
+
+// Corrects a turbine's details. It keeps its blades if its name changes.
+pub fn Board.revise_turbine(edit self, index: Size, revised: Turbine) {
+  require index < @turbines.size
+
+  claim @blades.map(blade => blade.serial) == (old @blades).map(blade => blade.serial)
+
+  if @turbines.find_where(other => other.name == revised.name) is some(holder) and holder != index {
+    fail Refusal.name_taken(revised.name)
+  }
+
+  old_name = copy @turbines[index].name
+  @turbines[index] = revised
+  @blades = @blades.map(blade => Blade {
+    ..blade,
+    now: blade.now.renamed(old_name, revised.name),
+    planned: blade.planned.renamed(old_name, revised.name),
+  })
+}
+
+fn Place.renamed(self, from: Name, to: Name) -> Place {
+  if self is :rotor(slot) and slot.turbine == from {
+    :rotor(Slot { ..slot, turbine: to })
+  } else {
+    self
+  }
+}
+
+pub fn Place.is_on(self, turbine: Turbine) -> Bool {
+  self is :rotor(slot) and slot.turbine == turbine.name
+}
+
+pub fn Board.remove_blade(edit self, index: Size) {
+  require index < @blades.size
+
+  claim @blades == (old @blades)[..index] + (old @blades)[index + 1..]
+
+  @blades.remove(index)
+}
+
+pub fn Board.remove_turbine(edit self, index: Size) {
+  require index < @turbines.size
+
+  claim @blades == old @blades
+
+  if @blades.any(
+    blade => blade.now.is_on(@turbines[index]) or blade.planned.is_on(@turbines[index])
+  ) {
+    fail Refusal.has_blades
+  }
+
+  @turbines.remove(index)
+}
+
+// Records that one blade has reached its planned place.
+pub fn Board.settle(edit self, index: Size) {
+  require index < @blades.size
+
+  claim @blades.size == old @blades.size
+  claim every i, before in old @blades {
+    @blades[i]
+      == if succeeds and i == index { Blade { ..before, now: before.planned } } else { before }
+  }
+
+  target = copy @blades[index].planned
+  if target is :rotor(_)
+      and @blades.find_where(blade => blade.now == target) is some(holder)
+      and holder != index {
+    fail Refusal.occupied(@blades[holder].serial)
+  }
+
+  @blades[index].now = target
+}
+
+// Records that the whole plan has been carried out.
+pub fn Board.settle_all(edit self) {
+  claim @blades == (old @blades).map(blade => Blade { ..blade, now: blade.planned })
+
+  @blades = @blades.map(blade => Blade { ..blade, now: blade.planned })
+}
+
+pub fn Board.discard_plan(edit self) {
+  claim @blades == (old @blades).map(blade => Blade { ..blade, planned: blade.now })
+
+  @blades = @blades.map(blade => Blade { ..blade, planned: blade.now })
 }
