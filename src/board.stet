@@ -1,4 +1,5 @@
 // The wind farm's turbines and blades, with where each blade is now and where the plan puts it.
+import json { Json }
 import ./units { BalancePoint, Mass, Name, Tolerance }
 
 pub table Position | letter: Str {
@@ -44,6 +45,8 @@ pub type Board { pub readonly turbines: List<Turbine> = [], pub readonly blades:
   claim every i, one in @turbines {
     every j, other in @turbines { i == j or one.name != other.name }
   }
+
+pub Board is Json { is_saved = true }
 
 fn is_real(place: Place, turbines: [Turbine]) -> Bool {
   :rotor(slot) = place else return true

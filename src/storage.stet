@@ -1,0 +1,36 @@
+// Keeps a board in a JSON file.
+import file_changes { Snapshot }
+import json
+import ./board { Board }
+
+// What the file held when this program last read or wrote it. A write that fails may still have
+// reached the file, so its bytes are kept in `unconfirmed`, to tell them from someone else's.
+pub type Saved { farm: Frozen<Board>?, snapshot: Snapshot, unconfirmed: List<u8>? = none }
+
+// A file that's missing is an empty board. One that breaks the board's rules is refused.
+pub fn load(path: Path) -> (Board, Saved) {
+  snapshot = file_changes.snapshot(path)
+  farm = if snapshot.bytes is some(bytes) { json.decode_saved<Board>(bytes) } else { Board.new() }
+  (farm, Saved { farm: Frozen.of(farm), snapshot })
+}
+
+pub fn encode(farm: Board) -> Text { json.pretty(json.encode(farm)) + "\n" }
+
+pub fn Saved.holds(self, farm: Board) -> Bool {
+  @unconfirmed is none and @farm is some(kept) and kept.value == farm
+}
+
+// Fails with `changed` if someone else has written the file, so that their work isn't overwritten.
+pub fn Saved.update(edit self, path: Path, farm: Board) {
+  if @unconfirmed is not none {
+    current = file_changes.snapshot(path)
+    if current.bytes == @unconfirmed { (@farm, @snapshot) = (none, current) }
+    @unconfirmed = none
+  }
+
+  if @holds(farm) { return }
+  bytes = encode(farm).into_bytes()
+  @unconfirmed = bytes
+  @snapshot.replace_if_unchanged(path, bytes)
+  self = Saved { farm: Frozen.of(farm), snapshot: Snapshot { bytes } }
+}

@@ -1,0 +1,58 @@
+import io
+import system { FakeDisk }
+import ./farms { Move, full_farm, mixed_farm }
+
+with Fs, Disk, FileInfo, FileControl = FakeDisk.new()
+
+const path: Path = "farm.json"
+
+fn opened() -> Saved { load(path).1 }
+
+test "a missing file is an empty board, and isn't created until there's a change" {
+  var saved = opened()
+  saved.update(path, Board.new())
+  expect load(path).0 == Board.new() and not io.exists(path)
+}
+
+test "a board and its plan are read back as they were saved" (moves: List<Move>) {
+  var saved = opened()
+  saved.update(path, mixed_farm(moves))
+  expect saved.holds(mixed_farm(moves)) and load(path).0 == mixed_farm(moves)
+}
+
+test "a file that breaks a rule is refused" {
+  (good, bad) = each(
+    (`"1B"`, `"1A"`),                        // a serial twice
+    (`"position": "b"`, `"position": "a"`),  // two blades in one position
+    (`"name": "T1"`, `"name": "T9"`),        // blades on a turbine that's missing
+    (`"1B"`, `"1b"`),
+    (`6000.0`, `-1`),
+    (`"tolerance"`, `"height": 80, "tolerance"`),  // The next save would drop this.
+  )
+  io.save(path, encode(full_farm(1)).replace(good, bad))
+  expect load(path) fails json.Error { .. }
+}
+
+test "one planner doesn't overwrite another's work" {
+  var first = opened(), second = opened()
+  first.update(path, full_farm(1))
+  for _ in 0..2 {
+    expect second.update(path, full_farm(2)) fails io.Error { reason: :changed, .. }
+  }
+
+  expect load(path).0 == full_farm(1) and not second.holds(full_farm(2))
+}
+
+test "saving recovers once the disk does, whichever earlier saves reached it" {
+  var saved = opened()
+  saved.update(path, full_farm(1))
+  simulate(
+    () => for count in [2, 3] {
+      saved.update(path, full_farm(count)) catch _ {}
+    }
+  )
+
+  last = full_farm(each(1, 3, 4))
+  saved.update(path, last)
+  expect load(path).0 == last
+}
