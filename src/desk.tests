@@ -1,0 +1,34 @@
+// Runs the view with no terminal, for the tests of each screen.
+import extra/term_ui as ui
+import extra/tui { Frame }
+import ./app { App }
+import ./board { Board }
+import ./view
+
+pub const up = "\x1b[A"
+pub const down = "\x1b[B"
+pub const right = "\x1b[C"
+pub const left = "\x1b[D"
+pub const escape = "\x1b"
+
+pub data Desk { state: App, session: ui.Session }
+
+pub fn Desk.new(take farm: Board, size: (Int, Int) = (80, 24)) -> Desk {
+  Desk { state: App.new(farm), session: ui.Session.new(size, view.theme) }
+}
+
+pub fn Desk.frame(edit self) -> Frame {
+  @session.render((edit provider) => with ui.View = edit provider { view.show(edit @state) })
+}
+
+pub fn Desk.press(edit self, keys: Str) {
+  @session.send_keys(keys, uses_alt: false)
+  _ = @frame()
+}
+
+// Whether a row of the screen has this text, ignoring the padding between words.
+pub fn Desk.shows(edit self, text: Str) -> Bool {
+  @frame().text().lines().any(line => line.words().list().join(" ").contains(text))
+}
+
+pub fn Desk.highlighted(edit self) -> Text { ui.highlighted_text(@frame()).trim() }
