@@ -1,6 +1,7 @@
 // The state of the interface, and what the planner can do to it. Nothing here uses the terminal.
-import ./board { Board, Place, Position }
+import ./board { Board, Place, Position, Refusal }
 import ./survey { Survey }
+import ./wording
 
 pub type Pane = rotors | yard | shop
 
@@ -13,11 +14,27 @@ pub data Cursor {
   shop_row: Size = 0,
 }
 
-pub type App { pub readonly survey: Frozen<Survey>, pub readonly cursor: Cursor = Cursor {} }
+// What the last key did. `effect` says what that means for the crane and the rotors.
+pub data Notice { text: Text = "", effect: Text = "", is_warning: Bool = false }
+
+pub type App {
+  pub readonly survey: Frozen<Survey>,
+  pub readonly cursor: Cursor = Cursor {},
+  // The blade that's been picked up. It keeps its place on the board until it's put down.
+  pub readonly held: Size? = none,
+  pub readonly notice: Notice = Notice {},
+  past: List<Frozen<Survey>> = [],
+  undone: List<Frozen<Survey>> = [],
+}
 
 pub fn App.new(take farm: Board) -> App { App { survey: Frozen.of(Survey.new(farm)) } }
 
-pub fn App.point_at(edit self, cursor: Cursor) { @cursor = cursor }
+pub fn App.point_at(edit self, cursor: Cursor) {
+  if cursor == @cursor { return }
+  @cursor = cursor
+  @notice = Notice {}
+  if @held is some(blade) { @preview(blade) }
+}
 
 // Moves the cursor round the rotor.
 pub fn App.turn(edit self, steps: Int) {
@@ -46,5 +63,80 @@ pub fn App.blade_here(self) -> Size? {
     :rotors => @survey.farm.find_planned(try @place_here())
     :yard => @survey.yard.get(@cursor.yard_row)
     :shop => @survey.shop.get(@cursor.shop_row)
+  }
+}
+
+pub fn App.warn(edit self, text: Str) { @notice = Notice { text, is_warning: true } }
+
+// Every change to the board comes through here, so each can be undone. One that's refused changes
+// nothing.
+pub fn App.change(edit self, done: Str, apply: fn(edit Board) fails Refusal) {
+  var farm = copy @survey.farm
+  apply(edit farm)
+  if farm == @survey.farm {
+    (@held, @notice) = (none, Notice { text: "Nothing changed." })
+    return
+  }
+
+  @past.push(@survey)
+  @undone.clear()
+  @switch_to(Frozen.of(Survey.new(farm)), done)
+}
+
+fn App.switch_to(edit self, take next: Frozen<Survey>, done: Str) {
+  @notice = Notice { text: done, effect: wording.effect(@survey.value, next.value) }
+  @survey = next
+  @held = none
+}
+
+pub fn App.undo(edit self) {
+  previous = @past.pop() else return @warn("There's nothing to undo.")
+  @undone.push(@survey)
+  @switch_to(previous, "Undone.")
+}
+
+pub fn App.redo(edit self) {
+  next = @undone.pop() else return @warn("There's nothing to redo.")
+  @past.push(@survey)
+  @switch_to(next, "Redone.")
+}
+
+pub fn App.move(edit self, blade: Size, to: Place) {
+  @change(
+    "Moved {wording.move(@survey.farm, blade, to)}.",
+    (edit farm) => farm.move(blade, to),
+  ) catch _ {
+    panic("a move is never refused")
+  }
+}
+
+pub fn App.send_to(edit self, place: Place) {
+  blade = @held else @blade_here() else return @warn(wording.no_blade)
+  @move(blade, place)
+}
+
+pub fn App.pick_up_or_put_down(edit self) {
+  if @held is some(blade) {
+    if @place_here() is some(place) { @move(blade, place) }
+    return
+  }
+
+  blade = @blade_here() else return @warn(wording.no_blade)
+  @held = blade
+  @preview(blade)
+}
+
+pub fn App.let_go(edit self) { (@held, @notice) = (none, Notice {}) }
+
+// Says what putting the blade down at the cursor would do.
+fn App.preview(edit self, blade: Size) {
+  held = copy @survey.farm.blades[blade]
+  @notice = if @place_here() is some(place) and place != held.planned {
+    Notice {
+      text: "Space would move {wording.move(@survey.farm, blade, place)}.",
+      effect: wording.effect(@survey.value, @survey.after_move(blade, place)),
+    }
+  } else {
+    Notice { text: "Holding {held.serial}. Point to its new place, or press Esc to let go." }
   }
 }

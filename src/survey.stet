@@ -22,6 +22,12 @@ pub fn Survey.new(take farm: Board) -> Survey {
   Survey { farm, rotors, lift_list, work, yard, shop }
 }
 
+pub fn Survey.after_move(self, blade: Size, to: Place) -> Survey {
+  var farm = copy @farm
+  farm.move(blade, to)
+  Survey.new(farm)
+}
+
 // Sorts the blades so that those that match each other are side by side.
 fn stock(farm: Board, place: Place) -> List<Size> {
   var indexes = List<Size>()

@@ -1,7 +1,7 @@
 // The board's screen, and what each key does.
 import extra/term_ui as ui
 import extra/tui { Style }
-import ./app { App, Cursor, Pane }
+import ./app { App, Cursor, Notice, Pane }
 import ./balance
 import ./board { Position }
 import ./styles
@@ -30,6 +30,7 @@ pub fn show(edit state: App) {
   summary(state)
   panes(edit state)
   details(state)
+  notice(state.notice)
   keys(edit state)
 }
 
@@ -97,15 +98,19 @@ fn stock_panel(state: App, pane: Pane, title: Str, blades: [Size], selected: Siz
   now_selected
 }
 
-// A star marks a blade that the plan moves.
+// A star marks a blade that the plan moves, and brackets the one that's held.
 fn blade_cell(state: App, index: Size?, is_here: Bool) {
   found = index else return ui.label("(empty)", style: Style { dim: not is_here, reverse: is_here })
   blade = state.survey.farm.blades[found]
-  if blade.now == blade.planned {
-    return ui.label(blade.serial, style: Style { reverse: is_here })
+  (text, color): (Text, tui.Color) = if state.held == found {
+    ("[{blade.serial}]", :magenta)
+  } else if blade.now != blade.planned {
+    ("*{blade.serial}", :cyan)
+  } else {
+    ("{blade.serial}", :usual)
   }
 
-  ui.label("*{blade.serial}", style: Style { color: :cyan, reverse: is_here })
+  ui.label(text, style: Style { color, reverse: is_here })
 }
 
 fn details(state: App) {
@@ -116,12 +121,25 @@ fn details(state: App) {
   })
 }
 
+fn notice(shown: Notice) {
+  ui.column(height: :fixed(2), padding: (1, 0), () => {
+    ui.label(shown.text, style: if shown.is_warning { styles.warning } else { styles.strong })
+    ui.label(shown.effect, style: styles.strong)
+  })
+}
+
 fn keys(edit state: App) {
   if state.cursor.pane is :rotors {
     if ui.is_pressed(:left) { state.turn(-1) }
     if ui.is_pressed(:right) { state.turn(1) }
   }
 
+  if ui.is_pressed(:char(' '), help: "move") { state.pick_up_or_put_down() }
+  if ui.is_pressed(:escape) { state.let_go() }
+  if ui.is_pressed(:char('y')) { state.send_to(:yard) }
+  if ui.is_pressed(:char('r')) { state.send_to(:shop) }
+  if ui.is_pressed(:char('u'), help: "undo") { state.undo() }
+  if ui.is_pressed(:char('U')) { state.redo() }
   if ui.is_pressed(:char('q'), help: "quit") { ui.quit() }
   ui.key_help()
 }

@@ -1,7 +1,10 @@
 // The sentences that describe blades, rotors and crane work.
 import ./balance { Rotor }
-import ./board { Blade, Turbine }
+import ./board { Blade, Board, Place, Turbine }
 import ./lifts { CraneWork }
+import ./survey { Survey }
+
+pub const no_blade = "There's no blade here."
 
 pub fn crane_work(work: CraneWork) -> Text {
   bound = if work.is_fewest { "" } else { " (fewer may do)" }
@@ -21,4 +24,39 @@ pub fn blade(described: Blade) -> Text {
   moment = "{balance.rounded_moment(described)} kg·m"
   origin = if described.now == described.planned { "" } else { ", from {described.now.label()}" }
   "{described.serial}: {described.blade_type}, {measures} = {moment}{origin}."
+}
+
+pub fn move(farm: Board, index: Size, to: Place) -> Text {
+  text = "{farm.blades[index].serial} to {to.label()}"
+  if to is not :rotor(_) { return text }
+  displaced = farm.find_planned(to) else return text
+  "{text}, and {farm.blades[displaced].serial} to {farm.blades[index].planned.label()}"
+}
+
+// As in "+2 lifts, +1 visit".
+pub fn extra_work(before: CraneWork, after: CraneWork) -> Text {
+  lifts = signed(after.lifts - before.lifts, "lift", "lifts")
+  visits = signed(after.visits - before.visits, "visit", "visits")
+  if before.is_fewest and after.is_fewest { "{lifts}, {visits}" } else { "{lifts}, about {visits}" }
+}
+
+fn signed(count: Int, one: Str, many: Str) -> Text {
+  "{if count < 0 { "-" } else { "+" }}{count.abs().with_noun(one, many)}"
+}
+
+// Lists the change in crane work, and each rotor that comes out differently.
+pub fn effect(before: Survey, after: Survey) -> Text {
+  var parts = List<Text>()
+  if before.work != after.work { parts.push(extra_work(before.work, after.work)) }
+
+  // Rotors are matched by their rows, which shift when a turbine is removed.
+  if before.rotors.size == after.rotors.size {
+    for row, rotor in after.rotors {
+      if rotor == before.rotors[row] { continue }
+      figure = if rotor.imbalance is some(net) { " {net}" } else { "" }
+      parts.push("{after.farm.turbines[row].name}{figure} {rotor.verdict.label}")
+    }
+  }
+
+  parts.join(" · ")
 }
