@@ -7,7 +7,8 @@ import screen_io { ScreenIo }
 import terminal
 import extra/term_ui as ui
 import ./app { App }
-import ./storage
+import ./storage { Saved }
+import ./styles
 import ./view
 
 // Sorts turbine blades into balanced sets of three, on a board that's kept in FILE.
@@ -18,13 +19,32 @@ Options is cli.Cli { file as "FILE" }
 // How long the program has to finish after a signal such as SIGTERM.
 const time_to_stop = 5s
 
+const save_interval = 250ms
+
+// `save_problem` says why the last save failed.
+type State { app: App, saved: Saved, save_problem: Text = "" }
+
+fn State.save(edit self, path: Path) { @saved.update(path, @app.survey.farm) }
+
+// A save that fails is tried again, and the screen says so until one succeeds.
+fn autosave(edit state: State, path: Path) {
+  if state.saved.holds(state.app.survey.farm) { return }
+  if ui.every("save", save_interval) {
+    state.save_problem = ""
+    state.save(path) catch e { state.save_problem = "NOT SAVED: {e.unquoted()}" }
+  }
+
+  if not state.save_problem.is_empty() { ui.text(state.save_problem, style: styles.warning) }
+}
+
 // Takes over the terminal, runs the view until it ends, and then puts the terminal back.
-fn run_on_screen(edit state: App) -> ui.Ending {
+fn run_on_screen(edit state: State, path: Path) -> ui.Ending {
   // Nothing uses Alt, so a key that quickly follows Esc is a key of its own.
   options = ui.Options { theme: view.theme, uses_mouse: false, uses_alt: false }
   (ending, received) = terminal.full_screen(time_to_stop, screen => with ScreenIo = screen.io() {
     ui.run(edit state, options, (edit draft, edit provider) => with ui.View = edit provider {
-      view.show(edit draft)
+      view.show(edit draft.app)
+      autosave(edit draft, path)
     })
   })
 
@@ -33,19 +53,27 @@ fn run_on_screen(edit state: App) -> ui.Ending {
   ending
 }
 
+table exit_code(ending: ui.Ending) -> u8 {
+  :quit        => 0
+  :interrupted => 130  // as a shell reports Ctrl-C
+}
+
 fn main() -> u8 {
   options = cli.read<Options>("blades") catch e { return cli.report(e) }
-  (farm, _) = storage.load(options.file.path()) catch e {
+  path = options.file.path()
+  (farm, saved) = storage.load(path) catch e {
     return io.report(1, "blades: can't read the board: {e}")
   }
 
-  var state = App.new(farm)
-  ending = run_on_screen(edit state) catch e {
-    return io.report(1, "blades: can't use the terminal: {e}")
+  var state = State { app: App.new(farm), saved }
+  code = exit_code(run_on_screen(edit state, path)) catch e {
+    io.report(1, "blades: can't use the terminal: {e}")
   }
 
-  match ending {
-    :quit => 0
-    :interrupted => 130  // as a shell reports Ctrl-C
+  state.save(path) catch e {
+    Console.print(storage.encode(state.app.survey.farm))
+    return io.report(1, "blades: can't save the board, so it's printed above: {e}")
   }
+
+  code
 }

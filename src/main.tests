@@ -2,7 +2,8 @@
 import sockets { FakeSignals }
 import system { FakeDisk, FakeEnv, FakeLog, FakeStdin, FakeStdout }
 import unix { FakeTerminal }
-import ./farms { full_farm }
+import ./board
+import ./farms { find, full_farm }
 
 with Env = FakeEnv { vars: Map(), arguments: ["farm.json"] },
   Fs, Disk, FileInfo, FileControl = FakeDisk.new(),
@@ -18,24 +19,36 @@ fn start_with_a_farm() {
   Fs.files["farm.json"] = storage.encode(full_farm(2)).into_bytes()
 }
 
-test "q quits, and the terminal is put back" {
+fn saved_place(serial: Str) -> board.Place { find(storage.load("farm.json").0, serial).planned }
+
+test "q saves and quits, and the terminal is put back" {
   start_with_a_farm()
-  Stdin.after(1s, "q")
+  Stdin.after(1s, "yq")
   expect main() == 0 and Terminal.mode is :normal
-  expect Stdout.out.contains("2 of 2")
+  expect Stdout.out.contains("2 of 2") and saved_place("1A") == :yard
 }
 
-test "Ctrl-C isn't a success" {
+test "Ctrl-C isn't a success, but it saves" {
   start_with_a_farm()
-  Stdin.after(1s, "\x03")
-  expect main() == 130
+  Stdin.after(1s, "r\x03")
+  expect main() == 130 and saved_place("1A") == :shop
 }
 
-test "the terminal is put back after SIGTERM" {
+test "the board is saved and the terminal is put back after SIGTERM" {
   start_with_a_farm()
+  Stdin.after(990ms, "y")
   Signals.after(1s, :term)
   _ = main()
-  expect Terminal.mode is :normal and Signals.exit_signal == :term
+  expect Terminal.mode is :normal and Signals.exit_signal == :term and saved_place("1A") == :yard
+}
+
+test "a board that can't be saved says so, and is printed at the end" {
+  start_with_a_farm()
+  Fs.free_bytes = 0
+  Stdin.after(1s, "y")
+  Stdin.after(2s, "q")
+  expect main() == 1 and saved_place("1A") != :yard
+  expect Stdout.out.contains("NOT SAVED") and Stdout.out.contains(`"planned": "yard"`)
 }
 
 test "a file that isn't a board is left alone" {

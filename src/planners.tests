@@ -1,0 +1,45 @@
+// These tests run whole programs on a simulated machine, to kill them and to run two at once.
+import json
+import tasks
+import server/scenarios { HostProcess, read_file, start_command, write_file }
+import ./board { Board, Place }
+import ./farms { full_farm }
+import ./main
+import ./storage
+
+fn start() -> HostProcess { start_command("farm.json", has_terminal: true) }
+
+fn pause() { _ = tasks.sleep(1s) }
+
+fn saved_places() -> List<Place> {
+  text = read_file("farm.json") else panic("the board's file is missing")
+  json.decode<Board>(text).blades.map(blade => copy blade.planned)
+}
+
+test "a move is saved even if the program is then killed" with scenarios {
+  scenarios.run(main.main, autostart: false, () => {
+    write_file("farm.json", storage.encode(full_farm(1)))
+    planner = start()
+    planner.type_text("y")
+    pause()
+    planner.signal(:kill)
+    expect saved_places()[0] == :yard
+  })
+}
+
+test "of two planners who move a blade at once, one is saved and the other is told" with scenarios {
+  scenarios.run(main.main, autostart: false, () => {
+    write_file("farm.json", storage.encode(full_farm(1)))
+    (first, second) = (start(), start())
+    pause()
+    first.type_text("y")
+    second.type_text("r")
+    pause()
+    for planner in [first, second] { planner.type_text("q") }
+
+    (winner, loser) = if saved_places()[0] == :yard { (first, second) } else { (second, first) }
+    expect saved_places()[0] is :yard | :shop
+    expect winner.wait_for_exit(5s) == 0 and loser.wait_for_exit(5s) == 1
+    expect loser.terminal_output().contains("NOT SAVED")
+  })
+}
