@@ -1,5 +1,5 @@
 // The state of the interface, and what the planner can do to it. Nothing here uses the terminal.
-import ./board { Board, Place, Position, Refusal }
+import ./board { Blade, Board, Place, Position, Refusal, Turbine }
 import ./survey { Survey }
 import ./wording
 
@@ -99,6 +99,24 @@ pub fn App.redo(edit self) {
   next = @undone.pop() else return @warn("There's nothing to redo.")
   @past.push(@survey)
   @switch_to(next, "Redone.")
+}
+
+// The cursor goes to the new turbine, ready for its blades.
+pub fn App.add_turbine(edit self, turbine: Turbine) {
+  row = @survey.farm.turbines.size
+  @change(
+    "Added {turbine.name}. Press b to enter each of its blades.",
+    (edit farm) => farm.add_turbine(turbine),
+  )
+  @cursor = Cursor { ..@cursor, pane: :rotors, turbine: row, position: :a }
+}
+
+// On a rotor, the cursor goes on to the next position.
+pub fn App.add_blade(edit self, blade: Blade) {
+  @change("Added {blade.serial}.", (edit farm) => farm.add_blade(blade))
+  if blade.now is :rotor(slot) and slot.position is not :c {
+    @cursor.position = Position.all[Int(slot.position) + 1]
+  }
 }
 
 pub fn App.move(edit self, blade: Size, to: Place) {

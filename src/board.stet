@@ -80,6 +80,12 @@ pub fn Board.find_planned(self, place: Place) -> Size? {
   @blades.find_where(blade => blade.planned == place)
 }
 
+// Returns the blade that's in this position now or in the plan, and so keeps a new one out.
+pub fn Board.blocker(self, place: Place) -> read Blade? {
+  if place is not :rotor(_) { return none }
+  @blades.first_where(blade => blade.now == place or blade.planned == place)
+}
+
 pub fn Board.add_turbine(edit self, turbine: Turbine) {
   claim fails == (old @turbines).any(other => other.name == turbine.name)
   claim @turbines == if succeeds { old @turbines + [turbine] } else { old @turbines }
@@ -98,16 +104,9 @@ pub fn Board.add_blade(edit self, blade: Blade) {
     fail Refusal.no_such_turbine
   }
 
-  if @blades.first_where(other => share_a_position(blade, other)) is some(holder) {
-    fail Refusal.occupied(holder.serial)
-  }
-
+  if @blocker(blade.now) is some(holder) { fail Refusal.occupied(holder.serial) }
+  if @blocker(blade.planned) is some(holder) { fail Refusal.occupied(holder.serial) }
   @blades.push(blade)
-}
-
-fn share_a_position(one: Blade, other: Blade) -> Bool {
-  (one.now is :rotor(_) and one.now == other.now)
-    or (one.planned is :rotor(_) and one.planned == other.planned)
 }
 
 // Plans for a blade to go to another place. If that's a position with a blade in it, the two swap.

@@ -3,7 +3,7 @@ import extra/term_ui as ui
 import extra/tui { Frame }
 import ./app { App }
 import ./board { Board }
-import ./view
+import ./view { Screen }
 
 pub const up = "\x1b[A"
 pub const down = "\x1b[B"
@@ -11,14 +11,16 @@ pub const right = "\x1b[C"
 pub const left = "\x1b[D"
 pub const escape = "\x1b"
 
-pub data Desk { state: App, session: ui.Session }
+pub data Desk { screen: Screen, session: ui.Session }
 
 pub fn Desk.new(take farm: Board, size: (Int, Int) = (80, 24)) -> Desk {
-  Desk { state: App.new(farm), session: ui.Session.new(size, view.theme) }
+  Desk { screen: Screen { app: App.new(farm) }, session: ui.Session.new(size, view.theme) }
 }
 
+pub fn Desk.farm(self) -> Board { @screen.app.survey.farm }
+
 pub fn Desk.frame(edit self) -> Frame {
-  @session.render((edit provider) => with ui.View = edit provider { view.show(edit @state) })
+  @session.render((edit provider) => with ui.View = edit provider { view.show(edit @screen) })
 }
 
 pub fn Desk.press(edit self, keys: Str) {

@@ -9,7 +9,7 @@ import extra/term_ui as ui
 import ./app { App }
 import ./storage { Saved }
 import ./styles
-import ./view
+import ./view { Screen }
 
 // Sorts turbine blades into balanced sets of three, on a board that's kept in FILE.
 data Options { file: cli.File }
@@ -22,13 +22,13 @@ const time_to_stop = 5s
 const save_interval = 250ms
 
 // `save_problem` says why the last save failed.
-type State { app: App, saved: Saved, save_problem: Text = "" }
+type State { screen: Screen, saved: Saved, save_problem: Text = "" }
 
-fn State.save(edit self, path: Path) { @saved.update(path, @app.survey.farm) }
+fn State.save(edit self, path: Path) { @saved.update(path, @screen.app.survey.farm) }
 
 // A save that fails is tried again, and the screen says so until one succeeds.
 fn autosave(edit state: State, path: Path) {
-  if state.saved.holds(state.app.survey.farm) { return }
+  if state.saved.holds(state.screen.app.survey.farm) { return }
   if ui.every("save", save_interval) {
     state.save_problem = ""
     state.save(path) catch e { state.save_problem = "NOT SAVED: {e.unquoted()}" }
@@ -43,7 +43,7 @@ fn run_on_screen(edit state: State, path: Path) -> ui.Ending {
   options = ui.Options { theme: view.theme, uses_mouse: false, uses_alt: false }
   (ending, received) = terminal.full_screen(time_to_stop, screen => with ScreenIo = screen.io() {
     ui.run(edit state, options, (edit draft, edit provider) => with ui.View = edit provider {
-      view.show(edit draft.app)
+      view.show(edit draft.screen)
       autosave(edit draft, path)
     })
   })
@@ -65,13 +65,13 @@ fn main() -> u8 {
     return io.report(1, "blades: can't read the board: {e}")
   }
 
-  var state = State { app: App.new(farm), saved }
+  var state = State { screen: Screen { app: App.new(farm) }, saved }
   code = exit_code(run_on_screen(edit state, path)) catch e {
     io.report(1, "blades: can't use the terminal: {e}")
   }
 
   state.save(path) catch e {
-    Console.print(storage.encode(state.app.survey.farm))
+    Console.print(storage.encode(state.screen.app.survey.farm))
     return io.report(1, "blades: can't save the board, so it's printed above: {e}")
   }
 

@@ -4,6 +4,7 @@ import extra/tui { Style }
 import ./app { App, Cursor, Notice, Pane }
 import ./balance
 import ./board { Position }
+import ./forms { Form }
 import ./styles
 import ./wording
 
@@ -26,12 +27,29 @@ const stock_columns = [
   ui.TableColumn { title: "kg·m", width: :fit, align: :right },
 ]
 
-pub fn show(edit state: App) {
-  summary(state)
-  panes(edit state)
-  details(state)
-  notice(state.notice)
-  keys(edit state)
+pub type Dialog = form(Form)
+
+pub data Screen { app: App, dialog: Dialog? = none }
+
+pub fn show(edit screen: Screen) {
+  summary(screen.app)
+  panes(edit screen.app)
+  details(screen.app)
+  notice(screen.app.notice)
+  moving_keys(edit screen.app)
+  entry_keys(edit screen)
+  if ui.is_pressed(:char('q'), help: "quit") { ui.quit() }
+  ui.key_help()
+
+  edit dialog = screen.dialog else return
+  is_closed = match edit dialog {
+    :form(form) => form.show(edit screen.app)
+  }
+
+  if is_closed {
+    screen.dialog = none
+    ui.focus(screen.app.cursor.pane.name)
+  }
 }
 
 fn summary(state: App) {
@@ -116,6 +134,10 @@ fn blade_cell(state: App, index: Size?, is_here: Bool) {
 fn details(state: App) {
   farm = state.survey.farm
   ui.column(height: :fixed(2), padding: (1, 0), () => {
+    if farm.turbines.is_empty() {
+      ui.label("Press t to add a turbine, and then b to enter its blades.")
+    }
+
     if state.turbine_here() is some(index) { ui.label(wording.turbine(farm.turbines[index])) }
     if state.blade_here() is some(index) { ui.label(wording.blade(farm.blades[index])) }
   })
@@ -128,7 +150,7 @@ fn notice(shown: Notice) {
   })
 }
 
-fn keys(edit state: App) {
+fn moving_keys(edit state: App) {
   if state.cursor.pane is :rotors {
     if ui.is_pressed(:left) { state.turn(-1) }
     if ui.is_pressed(:right) { state.turn(1) }
@@ -140,6 +162,28 @@ fn keys(edit state: App) {
   if ui.is_pressed(:char('r')) { state.send_to(:shop) }
   if ui.is_pressed(:char('u'), help: "undo") { state.undo() }
   if ui.is_pressed(:char('U')) { state.redo() }
-  if ui.is_pressed(:char('q'), help: "quit") { ui.quit() }
-  ui.key_help()
+}
+
+fn entry_keys(edit screen: Screen) {
+  if ui.is_pressed(:char('t'), help: "turbine") {
+    screen.dialog = :form(forms.new_turbine(screen.app))
+  }
+
+  if ui.is_pressed(:char('E')) {
+    screen.open_form(forms.turbine(screen.app), wording.no_turbine)
+  }
+
+  if ui.is_pressed(:char('e')) { screen.open_form(forms.blade(screen.app), wording.no_blade) }
+  if ui.is_pressed(:char('b'), help: "blade") {
+    if screen.app.place_here() is some(place)
+        and screen.app.survey.farm.blocker(place) is some(holder) {
+      screen.app.warn(wording.refusal(:occupied(holder.serial)))
+    } else {
+      screen.open_form(forms.new_blade(screen.app), wording.no_turbine)
+    }
+  }
+}
+
+fn Screen.open_form(edit self, take form: Form?, otherwise: Str) {
+  if form is some(found) { @dialog = :form(found) } else { @app.warn(otherwise) }
 }

@@ -32,7 +32,7 @@ test "a held blade's effect and crane work are shown before it's put down" {
   desk.press(" " + down + right)
   expect desk.shows("T1 [B0] B1 B2") and desk.shows("Space would move B0 to T2 B, and B4 to T1 A.")
   effect = "+4 lifts, +3 visits · T1 19.0 passes · T2 69.8 over limit"
-  expect desk.shows(effect) and desk.state.survey.farm == mixed_farm([])
+  expect desk.shows(effect) and desk.farm() == mixed_farm([])
 
   desk.press(" ")
   expect desk.shows("T2 B3 *B0 B5 69.8") and desk.shows(effect)
@@ -42,14 +42,14 @@ test "a held blade's effect and crane work are shown before it's put down" {
 test "Esc lets go of a blade, and so does putting it back" {
   var desk = Desk.new(full_farm(2))
   desk.press(each(" " + down + escape, "  ") + "u")
-  expect desk.state.held is none and desk.state.survey.farm == full_farm(2)
+  expect desk.screen.app.held is none and desk.farm() == full_farm(2)
   expect desk.shows("There's nothing to undo.")
 }
 
 test "a blade goes to the yard or the shop by its key, or by being carried there" {
   var desk = Desk.new(full_farm(1))
   desk.press("y" + right + "r" + right + " \t\t ")
-  expect desk.state.survey.farm.blades.map(each => each.planned) == [:yard, :shop, :shop]
+  expect desk.farm().blades.map(each => each.planned) == [:yard, :shop, :shop]
   desk.press("\ty")
   expect desk.shows("There's no blade here.")
 }
@@ -57,9 +57,9 @@ test "a blade goes to the yard or the shop by its key, or by being carried there
 test "moves are undone and redone, until there's a new one" {
   var desk = Desk.new(full_farm(1))
   desk.press("y" + right + "ruu")
-  expect desk.state.survey.farm == full_farm(1) and desk.shows("-1 lift, -1 visit · T1 0.0 passes")
+  expect desk.farm() == full_farm(1) and desk.shows("-1 lift, -1 visit · T1 0.0 passes")
   desk.press("U")
-  expect find(desk.state.survey.farm, "1A").planned == :yard
+  expect find(desk.farm(), "1A").planned == :yard
   desk.press("yU")
   expect desk.shows("There's nothing to redo.")
 }

@@ -1,10 +1,11 @@
 // The sentences that describe blades, rotors and crane work.
 import ./balance { Rotor }
-import ./board { Blade, Board, Place, Turbine }
+import ./board { Blade, Board, Place, Refusal, Turbine }
 import ./lifts { CraneWork }
 import ./survey { Survey }
 
 pub const no_blade = "There's no blade here."
+pub const no_turbine = "There's no turbine here. Press t to add one."
 
 pub fn crane_work(work: CraneWork) -> Text {
   bound = if work.is_fewest { "" } else { " (fewer may do)" }
@@ -59,4 +60,18 @@ pub fn effect(before: Survey, after: Survey) -> Text {
   }
 
   parts.join(" · ")
+}
+
+pub fn at(place: Place) -> Text {
+  "{if place is :rotor(_) { "on" } else { "in" }} {place.label()}"
+}
+
+pub fn refusal(reason: Refusal) -> Text {
+  match reason {
+    :serial_taken(serial) => "There's already a blade {serial}."
+    :name_taken(name) => "There's already a turbine {name}."
+    :no_such_turbine => "There's no such turbine."
+    :occupied(serial) => "{serial} is in that position, either now or in the plan."
+    :has_blades => "That turbine has blades, either now or in the plan."
+  }
 }

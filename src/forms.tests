@@ -1,0 +1,46 @@
+import ./board { Board }
+import ./desk { Desk, down, escape }
+import ./farms { find, full_farm, slot }
+
+const clear = "\x15"
+
+test "a farm is entered from nothing" {
+  var desk = Desk.new(Board.new())
+  expect desk.shows("Press t to add a turbine")
+  desk.press("tt1\rlm37\r50\r")
+  desk.press("ba1\r\r6000\r10\r" + "ba2\r\r6000\r10\r" + "ba3\r\r5000\r12.002\r")
+  expect desk.shows("T1 A1 A2 A3 10.0 50.0 passes") and desk.shows("0 lifts")
+  desk.press("tt2\r\r\r" + "\tbs1\r\r6000.5\r10\r")
+  expect desk.shows("T2 (empty) (empty) (empty) - 50.0") and desk.shows("S1 LM37 60005.0")
+}
+
+test "a figure that can't be read is pointed out, and can be corrected" {
+  var desk = Desk.new(full_farm(1))
+  desk.press("\tbs1\r\r6,000\r10\r")
+  expect desk.shows("Enter 0.1 to 1000000 kg") and desk.session.focused_name() == "mass"
+  desk.press(clear + "6000\r\r")
+  expect find(desk.farm(), "S1").mass == 6000 and desk.screen.dialog is none
+}
+
+test "a serial that's in use is refused however it's typed, and Esc gives up" {
+  var desk = Desk.new(full_farm(1))
+  desk.press("\tb 1a \r\r6000\r10\r")
+  expect desk.shows("There's already a blade 1A.") and desk.session.focused_name() == "serial"
+  desk.press(escape)
+  expect desk.farm() == full_farm(1) and desk.screen.dialog is none
+}
+
+test "a blade isn't entered where another hangs, even one that's due to come down" {
+  var desk = Desk.new(full_farm(1))
+  desk.press(each("b", "yb"))
+  expect desk.shows("1A is in that position") and desk.screen.dialog is none
+}
+
+test "a new mass or tolerance changes the verdict" {
+  var desk = Desk.new(full_farm(2))
+  desk.press(down + "e\r\r" + clear + "6006\r\r")
+  expect desk.shows("T2 2A 2B 2C 60.0 50.0 over limit")
+  desk.press("E" + clear + "east\r\r" + clear + "60\r")
+  expect desk.shows("EAST 2A 2B 2C 60.0 60.0 passes")
+  expect find(desk.farm(), "2A").now == slot("EAST", :a)
+}
