@@ -22,10 +22,16 @@ pub fn Survey.new(take farm: Board) -> Survey {
   Survey { farm, rotors, lift_list, work, yard, shop }
 }
 
-pub fn Survey.after_move(self, blade: Size, to: Place) -> Survey {
+pub fn Survey.after_move(self, blade: Size, to: Place) -> Survey { Survey.new(@moved(blade, to)) }
+
+pub fn Survey.work_after_move(self, blade: Size, to: Place) -> CraneWork {
+  lifts.plan(@moved(blade, to)).work()
+}
+
+fn Survey.moved(self, blade: Size, to: Place) -> Board {
   var farm = copy @farm
   farm.move(blade, to)
-  Survey.new(farm)
+  farm
 }
 
 // Sorts the blades so that those that match each other are side by side.

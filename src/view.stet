@@ -5,6 +5,7 @@ import ./app { App, Cursor, Notice, Pane }
 import ./balance
 import ./board { Position }
 import ./forms { Form }
+import ./picker { Picker }
 import ./styles
 import ./wording
 
@@ -27,7 +28,7 @@ const stock_columns = [
   ui.TableColumn { title: "kg·m", width: :fit, align: :right },
 ]
 
-pub type Dialog = form(Form)
+pub type Dialog = form(Form) | spares(Picker)
 
 pub data Screen { app: App, dialog: Dialog? = none }
 
@@ -37,6 +38,10 @@ pub fn show(edit screen: Screen) {
   details(screen.app)
   notice(screen.app.notice)
   moving_keys(edit screen.app)
+  if ui.is_pressed(:enter, help: "spares") and picker.open(edit screen.app) is some(opened) {
+    screen.dialog = :spares(opened)
+  }
+
   entry_keys(edit screen)
   if ui.is_pressed(:char('q'), help: "quit") { ui.quit() }
   ui.key_help()
@@ -44,6 +49,7 @@ pub fn show(edit screen: Screen) {
   edit dialog = screen.dialog else return
   is_closed = match edit dialog {
     :form(form) => form.show(edit screen.app)
+    :spares(spares) => spares.show(edit screen.app)
   }
 
   if is_closed {
