@@ -1,4 +1,4 @@
-// blades FILE
+// blades FILE [--lifts]
 //
 // Sorts a wind farm's blades into balanced sets of three, on a board that's kept in FILE.
 import cli
@@ -7,12 +7,17 @@ import screen_io { ScreenIo }
 import terminal
 import extra/term_ui as ui
 import ./app { App }
+import ./report
 import ./storage { Saved }
 import ./styles
+import ./survey { Survey }
 import ./view { Screen }
 
 // Sorts turbine blades into balanced sets of three, on a board that's kept in FILE.
-data Options { file: cli.File }
+data Options {
+  file: cli.File,
+  lifts: Bool,  // print the lift list and exit
+}
 
 Options is cli.Cli { file as "FILE" }
 
@@ -63,6 +68,12 @@ fn main() -> u8 {
   path = options.file.path()
   (farm, saved) = storage.load(path) catch e {
     return io.report(1, "blades: can't read the board: {e}")
+  }
+
+  if options.lifts {
+    if not saved.has_file() { return io.report(1, "blades: there's no such board") }
+    Console.print(report.text(Survey.new(farm)))
+    return 0
   }
 
   var state = State { screen: Screen { app: App.new(farm) }, saved }

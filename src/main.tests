@@ -62,3 +62,12 @@ test "it says so if there's no terminal" {
   Terminal.attached = false
   expect main() == 1 and Log.lines.any(line => line.contains("can't use the terminal"))
 }
+
+test "--lifts prints the list with no terminal, and doesn't take a missing file for an empty plan" {
+  run_as_written()
+  Terminal.attached = false
+  Env.arguments.push("--lifts")
+  expect main() == 1 and Stdout.out.is_empty()
+  Fs.files["farm.json"] = storage.encode(full_farm(2)).into_bytes()
+  expect main() == 0 and Stdout.out == "0 lifts in 0 visits\n"
+}

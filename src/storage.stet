@@ -16,6 +16,8 @@ pub fn load(path: Path) -> (Board, Saved) {
 
 pub fn encode(farm: Board) -> Text { json.pretty(json.encode(farm)) + "\n" }
 
+pub fn Saved.has_file(self) -> Bool { @snapshot.bytes is not none }
+
 pub fn Saved.holds(self, farm: Board) -> Bool {
   @unconfirmed is none and @farm is some(kept) and kept.value == farm
 }

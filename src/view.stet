@@ -6,6 +6,7 @@ import ./balance
 import ./board { Position }
 import ./forms { Form }
 import ./picker { Picker }
+import ./report
 import ./styles
 import ./wording
 
@@ -28,7 +29,7 @@ const stock_columns = [
   ui.TableColumn { title: "kg·m", width: :fit, align: :right },
 ]
 
-pub type Dialog = form(Form) | spares(Picker)
+pub type Dialog = form(Form) | spares(Picker) | lift_list(Frozen<List<report.Line>>)
 
 pub data Screen { app: App, dialog: Dialog? = none }
 
@@ -42,6 +43,10 @@ pub fn show(edit screen: Screen) {
     screen.dialog = :spares(opened)
   }
 
+  if ui.is_pressed(:char('l'), help: "lifts") {
+    screen.dialog = :lift_list(Frozen.of(report.lines(screen.app.survey.value)))
+  }
+
   entry_keys(edit screen)
   if ui.is_pressed(:char('q'), help: "quit") { ui.quit() }
   ui.key_help()
@@ -50,6 +55,7 @@ pub fn show(edit screen: Screen) {
   is_closed = match edit dialog {
     :form(form) => form.show(edit screen.app)
     :spares(spares) => spares.show(edit screen.app)
+    :lift_list(lines) => lift_list(lines.value)
   }
 
   if is_closed {
@@ -154,6 +160,27 @@ fn notice(shown: Notice) {
     ui.label(shown.text, style: if shown.is_warning { styles.warning } else { styles.strong })
     ui.label(shown.effect, style: styles.strong)
   })
+}
+
+// Returns whether the dialog has closed.
+fn lift_list(lines: [report.Line]) -> Bool {
+  var is_closed = false
+  ui.dialog("lifts", "Lift list", width: :percent(100), height: :percent(100), () => {
+    ui.scroll_list(
+      "lines",
+      lines.size,
+      row => ui.text(lines[row].text, style: styles.line(lines[row].kind)),
+    )
+    ui.label("↑ ↓ scroll   Esc close", style: styles.muted)
+    is_closed = is_dismissed('l')
+  })
+
+  is_closed
+}
+
+// A dialog that's only read closes at Esc, at q and at the key that opened it.
+fn is_dismissed(opener: Char) -> Bool {
+  ui.is_pressed(:escape) or ui.is_pressed(:char('q')) or ui.is_pressed(:char(opener))
 }
 
 fn moving_keys(edit state: App) {

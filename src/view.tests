@@ -64,6 +64,18 @@ test "moves are undone and redone, until there's a new one" {
   expect desk.shows("There's nothing to redo.")
 }
 
+test "l shows the lift list, which scrolls" {
+  var farm = full_farm(12)
+  for index in 0..36 { farm.move(index, :yard) }
+  var desk = Desk.new(farm)
+  desk.press("l")
+  expect desk.shows("36 lifts in 12 visits") and desk.shows("1. Remove 1A from A, for the yard")
+  desk.press(down.repeat(80))
+  expect desk.shows("36. Remove 12C from C, for the yard")
+  desk.press(each(escape, "l", "q"))
+  expect desk.screen.dialog is none and not desk.session.has_quit()
+}
+
 test "a screen of any size can be drawn" (columns: u8, rows: u8) {
   var desk = Desk.new(mixed_farm([]), (Int(columns), Int(rows)))
   _ = desk.frame()

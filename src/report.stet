@@ -1,0 +1,57 @@
+// The lift list, as a crew would read it.
+import ./board { Blade }
+import ./lifts { Lift }
+import ./survey { Survey }
+import ./wording
+
+pub type Kind = heading | warning | step
+
+pub data Line { text: Text, kind: Kind = :step }
+
+const blank = Line { text: "" }
+
+pub fn lines(survey: Survey) -> List<Line> {
+  var out: List<Line> = [Line { text: wording.crane_work(survey.work), kind: :heading }]
+  for row, turbine in survey.farm.turbines {
+    verdict = survey.rotors[row].verdict
+    if verdict is :passes { continue }
+    out.push(Line { text: "{turbine.name} won't pass afterward: {verdict.label}", kind: :warning })
+  }
+
+  var number = 0
+  for index, visit in survey.lift_list.visits() {
+    out.append([blank, Line { text: "Visit {index + 1}: {visit[0].slot.turbine}", kind: :heading }])
+    for lift in visit {
+      number += 1
+      step = instruction(lift, survey.farm.blades[lift.blade])
+      out.push(Line { text: "{number}. ".pad_start(6) + step })
+    }
+  }
+
+  hauled = survey.farm.blades.filter(blade => is_hauled(blade))
+  if not hauled.is_empty() {
+    out.append([blank, Line { text: "With no crane", kind: :heading }])
+  }
+
+  for blade in hauled {
+    step = "Take {blade.serial} from {blade.now.label()} to {blade.planned.label()}"
+    out.push(Line { text: "      {step}" })
+  }
+
+  out
+}
+
+fn instruction(lift: Lift, blade: Blade) -> Text {
+  position = lift.slot.position.letter
+  match lift.action {
+    :remove => "Remove {blade.serial} from {position}, for {blade.planned.label()}"
+    :fit => "Fit {blade.serial} at {position}, from {blade.now.label()}"
+  }
+}
+
+// Whether it only moves between the yard and the shop.
+fn is_hauled(blade: Blade) -> Bool {
+  blade.now != blade.planned and blade.now is not :rotor(_) and blade.planned is not :rotor(_)
+}
+
+pub fn text(survey: Survey) -> Text { lines(survey).map(line => copy line.text).join("\n") }
