@@ -119,13 +119,43 @@ pub fn App.add_blade(edit self, blade: Blade) {
   }
 }
 
+fn App.change_or_warn(edit self, done: Str, apply: fn(edit Board) fails Refusal) {
+  @change(done, apply) catch refusal { @warn(wording.refusal(refusal)) }
+}
+
+pub fn App.delete_blade(edit self) {
+  blade = @blade_here() else return @warn(wording.no_blade)
+  done = "Deleted {@survey.farm.blades[blade].serial}. Press u to undo."
+  @change_or_warn(done, (edit farm) => farm.remove_blade(blade))
+}
+
+pub fn App.delete_turbine(edit self) {
+  turbine = @turbine_here() else return @warn(wording.no_turbine)
+  done = "Deleted {@survey.farm.turbines[turbine].name}. Press u to undo."
+  @change_or_warn(done, (edit farm) => farm.remove_turbine(turbine))
+}
+
+pub fn App.settle_blade(edit self) {
+  index = @blade_here() else return @warn(wording.no_blade)
+  blade = copy @survey.farm.blades[index]
+  done = "Recorded that {blade.serial} is now {wording.at(blade.planned)}."
+  @change_or_warn(done, (edit farm) => farm.settle(index))
+}
+
+pub fn App.settle_all(edit self) {
+  @change_or_warn(
+    "Recorded the whole plan as done. Press u to undo.",
+    (edit farm) => farm.settle_all(),
+  )
+}
+
+pub fn App.discard_plan(edit self) {
+  @change_or_warn("Discarded the plan. Press u to undo.", (edit farm) => farm.discard_plan())
+}
+
 pub fn App.move(edit self, blade: Size, to: Place) {
-  @change(
-    "Moved {wording.move(@survey.farm, blade, to)}.",
-    (edit farm) => farm.move(blade, to),
-  ) catch _ {
-    panic("a move is never refused")
-  }
+  done = "Moved {wording.move(@survey.farm, blade, to)}."
+  @change_or_warn(done, (edit farm) => farm.move(blade, to))
 }
 
 pub fn App.send_to(edit self, place: Place) {

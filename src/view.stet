@@ -29,7 +29,23 @@ const stock_columns = [
   ui.TableColumn { title: "kg·m", width: :fit, align: :right },
 ]
 
-pub type Dialog = form(Form) | spares(Picker) | lift_list(Frozen<List<report.Line>>)
+const key_list: List<(Text, Text)> = [
+  ("arrows, Tab", "point to a position, or go to the next pane"),
+  ("Space", "pick a blade up, then put it down or swap it"),
+  ("Esc", "let go of the blade"),
+  ("Enter", "rank the yard's spares for this position"),
+  ("y, r", "send the blade to the yard, or the repair shop"),
+  ("l", "show the lift list"),
+  ("t, b", "add a turbine, or a blade that's in this place now"),
+  ("e, E", "edit the blade, or the turbine"),
+  ("d, D", "delete the blade, or the turbine"),
+  ("m, M", "mark this blade's move, or the whole plan, as done"),
+  ("X", "discard the plan"),
+  ("u, U", "undo, redo"),
+  ("q", "quit (changes are saved as you go)"),
+]
+
+pub type Dialog = form(Form) | spares(Picker) | lift_list(Frozen<List<report.Line>>) | help
 
 pub data Screen { app: App, dialog: Dialog? = none }
 
@@ -38,16 +54,9 @@ pub fn show(edit screen: Screen) {
   panes(edit screen.app)
   details(screen.app)
   notice(screen.app.notice)
-  moving_keys(edit screen.app)
-  if ui.is_pressed(:enter, help: "spares") and picker.open(edit screen.app) is some(opened) {
-    screen.dialog = :spares(opened)
-  }
-
-  if ui.is_pressed(:char('l'), help: "lifts") {
-    screen.dialog = :lift_list(Frozen.of(report.lines(screen.app.survey.value)))
-  }
-
+  planning_keys(edit screen)
   entry_keys(edit screen)
+  if ui.is_pressed(:char('?'), help: "help") { screen.dialog = :help }
   if ui.is_pressed(:char('q'), help: "quit") { ui.quit() }
   ui.key_help()
 
@@ -56,6 +65,7 @@ pub fn show(edit screen: Screen) {
     :form(form) => form.show(edit screen.app)
     :spares(spares) => spares.show(edit screen.app)
     :lift_list(lines) => lift_list(lines.value)
+    :help => help()
   }
 
   if is_closed {
@@ -178,12 +188,33 @@ fn lift_list(lines: [report.Line]) -> Bool {
   is_closed
 }
 
+// Returns whether the dialog has closed.
+fn help() -> Bool {
+  var is_closed = false
+  ui.dialog("help", "Keys", width: :fixed(74), () => {
+    for (keys, action) in key_list {
+      ui.row(() => {
+        ui.label(keys, style: styles.strong, width: :fixed(13))
+        ui.label(action)
+      })
+    }
+
+    ui.separator()
+    ui.label("The board shows the plan. A * marks a blade that has yet to be moved.")
+    ui.label("Esc close", style: styles.muted)
+    is_closed = is_dismissed('?')
+  })
+
+  is_closed
+}
+
 // A dialog that's only read closes at Esc, at q and at the key that opened it.
 fn is_dismissed(opener: Char) -> Bool {
   ui.is_pressed(:escape) or ui.is_pressed(:char('q')) or ui.is_pressed(:char(opener))
 }
 
-fn moving_keys(edit state: App) {
+fn planning_keys(edit screen: Screen) {
+  edit state = screen.app
   if state.cursor.pane is :rotors {
     if ui.is_pressed(:left) { state.turn(-1) }
     if ui.is_pressed(:right) { state.turn(1) }
@@ -191,8 +222,19 @@ fn moving_keys(edit state: App) {
 
   if ui.is_pressed(:char(' '), help: "move") { state.pick_up_or_put_down() }
   if ui.is_pressed(:escape) { state.let_go() }
+  if ui.is_pressed(:enter, help: "spares") and picker.open(edit state) is some(opened) {
+    screen.dialog = :spares(opened)
+  }
+
+  if ui.is_pressed(:char('l'), help: "lifts") {
+    screen.dialog = :lift_list(Frozen.of(report.lines(state.survey.value)))
+  }
+
   if ui.is_pressed(:char('y')) { state.send_to(:yard) }
   if ui.is_pressed(:char('r')) { state.send_to(:shop) }
+  if ui.is_pressed(:char('m')) { state.settle_blade() }
+  if ui.is_pressed(:char('M')) { state.settle_all() }
+  if ui.is_pressed(:char('X')) { state.discard_plan() }
   if ui.is_pressed(:char('u'), help: "undo") { state.undo() }
   if ui.is_pressed(:char('U')) { state.redo() }
 }
@@ -207,6 +249,8 @@ fn entry_keys(edit screen: Screen) {
   }
 
   if ui.is_pressed(:char('e')) { screen.open_form(forms.blade(screen.app), wording.no_blade) }
+  if ui.is_pressed(:char('d')) { screen.app.delete_blade() }
+  if ui.is_pressed(:char('D')) { screen.app.delete_turbine() }
   if ui.is_pressed(:char('b'), help: "blade") {
     if screen.app.place_here() is some(place)
         and screen.app.survey.farm.blocker(place) is some(holder) {

@@ -76,7 +76,56 @@ test "l shows the lift list, which scrolls" {
   expect desk.screen.dialog is none and not desk.session.has_quit()
 }
 
-test "a screen of any size can be drawn" (columns: u8, rows: u8) {
-  var desk = Desk.new(mixed_farm([]), (Int(columns), Int(rows)))
+test "work that's marked as done leaves the lift list" {
+  var desk = Desk.new(mixed_farm([]))
+  desk.press("\r\rm")
+  expect desk.shows("B0 is in that position") and desk.shows("2 lifts")
+  desk.press("\tm")
+  expect desk.shows("Recorded that B0 is now in the yard.") and desk.shows("1 lift in 1 visit")
+  desk.press("M")
+  expect desk.shows("0 lifts") and find(desk.farm(), "B10").now == slot("T1", :a)
+}
+
+test "X discards the plan, and u brings it back" {
+  var desk = Desk.new(full_farm(1))
+  desk.press("yX")
+  expect desk.farm() == full_farm(1)
+  desk.press("u")
+  expect find(desk.farm(), "1A").planned == :yard
+}
+
+test "a turbine can be deleted once its blades are gone" {
+  var desk = Desk.new(full_farm(2))
+  desk.press(down + "D")
+  expect desk.shows("That turbine has blades")
+  desk.press(("d" + right).repeat(3) + "D")
+  expect desk.farm() == full_farm(1) and desk.highlighted() == "1A"
+}
+
+test "? lists the keys" {
+  var desk = Desk.new(full_farm(1))
+  desk.press("?")
+  expect desk.shows("u, U undo, redo")
+  desk.press(escape)
+  expect desk.screen.dialog is none
+}
+
+type Choices = List<u8> where it.size <= 60
+
+test "whatever keys are pressed, undoing them all restores the board" (choices: Choices) {
+  var desk = Desk.new(mixed_farm([]))
   _ = desk.frame()
+  for choice in choices {
+    events = desk.session.active_events().filter(event => event is not :key(:char('q'), _))
+    desk.session.send_event(events[choice % events.size])
+    _ = desk.frame()
+  }
+
+  desk.press(escape + "u".repeat(choices.size))
+  expect desk.farm() == mixed_farm([])
+}
+
+test "every screen can be drawn at any size" (columns: u8, rows: u8) {
+  var desk = Desk.new(mixed_farm([]), (Int(columns), Int(rows)))
+  for keys in ["", "\r", "e", "l", "?"] { desk.press(escape + keys) }
 }
