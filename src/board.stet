@@ -26,22 +26,27 @@ pub data Blade {
 
 pub type Board { pub readonly turbines: List<Turbine> = [], pub readonly blades: List<Blade> = [] }
   // **One place.** A blade has one record, so it has one place now and one in the plan.
+  // allow(slow-guard): it's tested once, when one farm's file is opened.
   claim every i, one in @blades {
     every j, other in @blades { i == j or one.serial != other.serial }
   }
   // **One blade.** No position holds two blades, either now or in the plan.
+  // allow(slow-guard): it's tested once, when one farm's file is opened.
   claim every i, one in @blades {
     every j, other in @blades { i == j or one.now is not :rotor(_) or one.now != other.now }
   }
+  // allow(slow-guard): it's tested once, when one farm's file is opened.
   claim every i, one in @blades {
     every j, other in @blades {
       i == j or one.planned is not :rotor(_) or one.planned != other.planned
     }
   }
   // **Real places.** A blade is never on a turbine that's missing, or that shares its name.
+  // allow(slow-guard): it's tested once, when one farm's file is opened.
   claim every blade in @blades {
     is_real(blade.now, @turbines) and is_real(blade.planned, @turbines)
   }
+  // allow(slow-guard): it's tested once, when one farm's file is opened.
   claim every i, one in @turbines {
     every j, other in @turbines { i == j or one.name != other.name }
   }

@@ -1,7 +1,8 @@
 // Types into the built program, PROGRAM, on a terminal of its own, and checks what it draws.
 //
-// Keep this to starting, a key or two and quitting. Test whole screens with a ui.Session.
+// Keep this to starting, one short job and quitting. Test whole screens with a ui.Session.
 import exec
+import io
 import net
 import settings
 import tasks
@@ -29,9 +30,14 @@ fn main() {
   terminal = Exec.stream(child, :input) else panic("it has no terminal")
   var screen = tui.Pane.new(80, 24, 0)
   wait_for(terminal, edit screen, "Rotors that pass: 0 of 0")
-  terminal.add("q".bytes)
+  terminal.add("tT1\rLM37\r50\rbA\r\r6000\r10\rbB\r\r6000\r10\rbC\r\r6001\r10\r".bytes)
+  wait_for(terminal, edit screen, "Rotors that pass: 1 of 1")
+  terminal.add("rl".bytes)
+  wait_for(terminal, edit screen, "Remove C from C, for the repair shop")
+  terminal.add("lq".bytes)
 
   // Read to the end, since it can't end while the terminal's buffer is full.
   while tasks.limit_waits(10s, () => terminal.next()) is not none {}
   if not exec.wait_for_end(child) is :exited(0) { panic("it didn't end cleanly") }
+  if not io.read_text("farm.json").contains(`"planned": "shop"`) { panic("the plan wasn't saved") }
 }
