@@ -95,6 +95,9 @@ pub proof fn no_odd_one_out(a: Int, b: Int, c: Int, tenths: Int) {
 
 pub fn judge_set(turbine: Turbine, a: Blade, b: Blade, c: Blade) -> Rotor {
   claim (result.verdict is :passes) == is_good_set(turbine, a, b, c)
+  claim result.imbalance is some(shown)
+    and is_within(moment_of(a), moment_of(b), moment_of(c), shown.units)
+    and not is_within(moment_of(a), moment_of(b), moment_of(c), shown.units - 1)
 
   net = imbalance(static_moment(a), static_moment(b), static_moment(c))
   verdict: Verdict = if not (suits(a, turbine) and suits(b, turbine) and suits(c, turbine)) {
