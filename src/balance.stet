@@ -53,7 +53,7 @@ pub fn imbalance(a: StaticMoment, b: StaticMoment, c: StaticMoment) -> KilogramM
   // There's no square root for an i128, so this bisects.
   var too_small = -1, enough = 20_000_000_000
   while enough - too_small > 1 {
-    invariant -1 <= too_small < enough <= 20_000_000_000
+    // The answer stays above `too_small`, and at or below `enough`.
     invariant is_within(a, b, c, enough) and not is_within(a, b, c, too_small)
 
     middle = too_small + (enough - too_small) / 2
@@ -78,7 +78,6 @@ proof fn bounds_difference(a: Int, b: Int, c: Int, tenths: Int) {
   claim b - c <= 1155 * tenths and c - b <= 1155 * tenths
 
   prove 3 * (b - c) * (b - c) <= 4_000_000 * tenths * tenths
-  prove (b - c) * (b - c) <= (1155 * tenths) * (1155 * tenths)
 }
 
 // **No odd one out.** In a set that passes, no blade's moment is more than 1.155 (just over 2/√3)

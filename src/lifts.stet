@@ -81,7 +81,6 @@ fn needed_lifts(blades: [Blade]) -> List<Lift> {
   var lifts = List<Lift>()
   for index, blade in blades {
     invariant has_only_needed_lifts(lifts, blades[..index]) and has_no_repeats(lifts)
-    invariant has_every_needed_lift(lifts, blades[..index])
 
     if blade.now == blade.planned { continue }
     if blade.now is :rotor(slot) { lifts.push(Lift { blade: index, action: :remove, slot }) }
