@@ -87,6 +87,15 @@ fn App.switch_to(edit self, take next: Frozen<Survey>, done: Str) {
   @notice = Notice { text: done, effect: wording.effect(@survey.value, next.value) }
   @survey = next
   @held = none
+
+  // Otherwise the lists would pull the cursor back in, and that move would clear the notice.
+  @cursor.turbine = nearest_row(@cursor.turbine, @survey.rotors.size)
+  @cursor.yard_row = nearest_row(@cursor.yard_row, @survey.yard.size)
+  @cursor.shop_row = nearest_row(@cursor.shop_row, @survey.shop.size)
+}
+
+fn nearest_row(row: Size, count: Size) -> Size {
+  if count == 0 { 0 } else { min(row, count - 1) }
 }
 
 pub fn App.undo(edit self) {

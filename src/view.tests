@@ -102,6 +102,18 @@ test "a turbine can be deleted once its blades are gone" {
   expect desk.farm() == full_farm(1) and desk.highlighted() == "1A"
 }
 
+test "the notice stays when the last row of a pane goes" {
+  var desk = Desk.new(mixed_farm([]))
+  desk.press("\t" + down + down + "d")
+  expect desk.shows("Deleted B9.") and desk.highlighted() == "B8"
+}
+
+test "a turbine that's added from the yard gets the cursor" {
+  var desk = Desk.new(full_farm(1))
+  desk.press("\tt" + "T2\r\r\r")
+  expect desk.shows("Added T2.") and desk.screen.app.place_here() == slot("T2", :a)
+}
+
 test "? lists the keys" {
   var desk = Desk.new(full_farm(1))
   desk.press("?")
