@@ -164,6 +164,8 @@ pub fn App.discard_plan(edit self) {
 
 pub fn App.move(edit self, blade: Size, to: Place) {
   done = "Moved {wording.move(@survey.farm, blade, to)}."
+
+  // allow(slow-guard): it passes over the turbines once for a key.
   @change_or_warn(done, (edit farm) => farm.move(blade, to))
 }
 

@@ -30,6 +30,8 @@ pub fn Survey.work_after_move(self, blade: Size, to: Place) -> CraneWork {
 
 fn Survey.moved(self, blade: Size, to: Place) -> Board {
   var farm = copy @farm
+
+  // allow(slow-guard): copying the board costs more.
   farm.move(blade, to)
   farm
 }
