@@ -21,3 +21,25 @@
 5. Following the lift list gives exactly the planned arrangement, in the visits that were counted.
 6. No spare is ranked above one that would balance the rotor better.
 7. The planner's work is never silently lost or overwritten.
+
+## Other rules
+- Serials, types and turbine names are trimmed and put in capitals. Serials are unique, and so are
+  turbine names.
+- A mass is 0.1 to 1,000,000 kg, a balance point 0.001 to 1,000 m, and a tolerance 0 to
+  1,000,000,000 kg·m. A figure with more decimals than those lower limits (one for a tolerance) is
+  refused, not rounded.
+- A blade of the wrong type can be put on a rotor, which then doesn't pass.
+- A new blade can't be entered in a position that's filled, either now or in the plan.
+- A turbine can't be deleted while it has blades, either now or in the plan.
+- A blade's move can't be marked as done while another blade still hangs in its position.
+- Spares can be ranked for a filled position too. Choosing one sends the old blade to the yard.
+- If a rotor has other gaps, each spare is ranked with the best other spares for those. Its extra
+  crane work counts only itself.
+- Of spares that tie, the one that already hangs there is first, and then those on the ground.
+- A lift is one removal or one fitting, so moving a blade between positions takes two. A move
+  between the yard and the shop takes none, and is listed separately.
+- The lift list begins by naming every rotor that won't pass once it's carried out.
+- Undo goes back to the start of the session, and isn't saved.
+- A file that's damaged or breaks a rule is refused, and left as it is.
+- If a save fails, or someone else has changed the file, the screen says NOT SAVED and the program
+  keeps trying. If the board is still unsaved at the end, it's printed, and the exit code is 1.
