@@ -53,6 +53,9 @@ pub fn imbalance(a: StaticMoment, b: StaticMoment, c: StaticMoment) -> KilogramM
   // There's no square root for an i128, so this bisects.
   var too_small = -1, enough = 20_000_000_000
   while enough - too_small > 1 {
+    // With these bounds, the square below can't overflow.
+    invariant -1 <= too_small < enough <= 20_000_000_000
+
     // The answer stays above `too_small`, and at or below `enough`.
     invariant is_within(a, b, c, enough) and not is_within(a, b, c, too_small)
 
