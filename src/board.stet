@@ -157,11 +157,38 @@ pub fn Board.revise_blade(edit self, index: Size, revised: Blade) {
   @blades[index] = revised
 }
 
+// Whether these are the same place, given that the turbine `from` is now called `to`.
+spec fn is_same_place(before: Place, after: Place, from: Name, to: Name) -> Bool {
+  :rotor(was) = before else return after == before
+  after is :rotor(slot)
+    and slot.position == was.position
+    and slot.turbine == if was.turbine == from { to } else { was.turbine }
+}
+
 // Corrects a turbine's details. It keeps its blades if its name changes.
 pub fn Board.revise_turbine(edit self, index: Size, revised: Turbine) {
   require index < @turbines.size
 
-  claim @blades.map(blade => blade.serial) == (old @blades).map(blade => blade.serial)
+  claim if fails { self == old self }
+  claim if succeeds { @turbines == (old @turbines).with_item_at(index, revised) }
+
+  // Every blade keeps its details, and its places both now and in the plan.
+  claim @blades.size == old @blades.size
+  claim every i, before in old @blades {
+    @blades[i] == Blade { ..before, now: @blades[i].now, planned: @blades[i].planned }
+  }
+
+  claim if succeeds {
+    every i, before in old @blades {
+      is_same_place(before.now, @blades[i].now, (old @turbines)[index].name, revised.name)
+        and is_same_place(
+          before.planned,
+          @blades[i].planned,
+          (old @turbines)[index].name,
+          revised.name,
+        )
+    }
+  }
 
   if @turbines.find_where(other => other.name == revised.name) is some(holder) and holder != index {
     fail Refusal.name_taken(revised.name)
@@ -192,6 +219,7 @@ pub fn Board.remove_blade(edit self, index: Size) {
   require index < @blades.size
 
   claim @blades == (old @blades)[..index] + (old @blades)[index + 1..]
+  claim @turbines == old @turbines
 
   @blades.remove(index)
 }
@@ -199,6 +227,7 @@ pub fn Board.remove_blade(edit self, index: Size) {
 pub fn Board.remove_turbine(edit self, index: Size) {
   require index < @turbines.size
 
+  claim @turbines == if succeeds { (old @turbines).without(index) } else { old @turbines }
   claim @blades == old @blades
 
   if @blades.any(
@@ -214,7 +243,7 @@ pub fn Board.remove_turbine(edit self, index: Size) {
 pub fn Board.settle(edit self, index: Size) {
   require index < @blades.size
 
-  claim @blades.size == old @blades.size
+  claim @turbines == old @turbines and @blades.size == old @blades.size
   claim every i, before in old @blades {
     @blades[i]
       == if succeeds and i == index { Blade { ..before, now: before.planned } } else { before }
@@ -233,12 +262,14 @@ pub fn Board.settle(edit self, index: Size) {
 // Records that the whole plan has been carried out.
 pub fn Board.settle_all(edit self) {
   claim @blades == (old @blades).map(blade => Blade { ..blade, now: blade.planned })
+  claim @turbines == old @turbines
 
   @blades = @blades.map(blade => Blade { ..blade, now: blade.planned })
 }
 
 pub fn Board.discard_plan(edit self) {
   claim @blades == (old @blades).map(blade => Blade { ..blade, planned: blade.now })
+  claim @turbines == old @turbines
 
   @blades = @blades.map(blade => Blade { ..blade, planned: blade.now })
 }
