@@ -100,7 +100,19 @@ pub fn Board.add_turbine(edit self, turbine: Turbine) {
   @turbines.push(turbine)
 }
 
+// The yard and the shop always have room. A position has to exist, and be empty both now and in the
+// plan.
+spec fn has_room(farm: Board, place: Place) -> Bool {
+  :rotor(slot) = place else return true
+  (any turbine in farm.turbines { turbine.name == slot.turbine })
+    and every blade in farm.blades { blade.now != place and blade.planned != place }
+}
+
 pub fn Board.add_blade(edit self, blade: Blade) {
+  claim succeeds
+    == (has_room(old self, blade.now)
+      and has_room(old self, blade.planned)
+      and every other in old @blades { other.serial != blade.serial })
   claim @blades == if succeeds { old @blades + [blade] } else { old @blades }
   claim @turbines == old @turbines
 
@@ -144,6 +156,7 @@ pub fn Board.revise_blade(edit self, index: Size, revised: Blade) {
   require index < @blades.size
   require revised.now == @blades[index].now and revised.planned == @blades[index].planned
 
+  claim fails == any i, other in old @blades { i != index and other.serial == revised.serial }
   claim @turbines == old @turbines and @blades.size == old @blades.size
   claim every i, before in old @blades {
     @blades[i] == if succeeds and i == index { revised } else { before }
@@ -169,6 +182,7 @@ spec fn is_same_place(before: Place, after: Place, from: Name, to: Name) -> Bool
 pub fn Board.revise_turbine(edit self, index: Size, revised: Turbine) {
   require index < @turbines.size
 
+  claim fails == any i, other in old @turbines { i != index and other.name == revised.name }
   claim if fails { self == old self }
   claim if succeeds { @turbines == (old @turbines).with_item_at(index, revised) }
 
@@ -227,6 +241,10 @@ pub fn Board.remove_blade(edit self, index: Size) {
 pub fn Board.remove_turbine(edit self, index: Size) {
   require index < @turbines.size
 
+  claim succeeds == every position: Position {
+    has_room(old self, :rotor(Slot { turbine: (old @turbines)[index].name, position }))
+  }
+
   claim @turbines == if succeeds { (old @turbines).without(index) } else { old @turbines }
   claim @blades == old @blades
 
@@ -242,6 +260,10 @@ pub fn Board.remove_turbine(edit self, index: Size) {
 // Records that one blade has reached its planned place.
 pub fn Board.settle(edit self, index: Size) {
   require index < @blades.size
+
+  claim fails == any i, other in old @blades {
+    i != index and other.now is :rotor(_) and other.now == (old @blades)[index].planned
+  }
 
   claim @turbines == old @turbines and @blades.size == old @blades.size
   claim every i, before in old @blades {

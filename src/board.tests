@@ -32,6 +32,11 @@ test "a new blade needs a real position that's free both now and in the plan" {
   expect farm.add_blade(blade("S1", 6000, slot("T1", :a))) fails :occupied("1A")
   expect farm.add_blade(blade("S1", 6000, slot("T2", :a))) fails :occupied("1A")
   expect farm.add_blade(blade("S1", 6000, slot("T3", :a))) fails :no_such_turbine
+  expect farm.add_blade(Blade {
+    ..blade("S1", 6000, :yard),
+    planned: slot("T1", :b),
+  }) fails :occupied("1B")
+
   farm.add_blade(blade("S1", 6000, slot("T2", :b)))
 }
 
