@@ -117,9 +117,53 @@ fn Timetable.turn(self, lift: Lift, blade: Blade) -> Int {
   2 * max(here.fit, max(here.remove, blade_is_free)) + 1
 }
 
+// The crane has to arrive for the first lift, and for each that isn't at the same turbine as the
+// one before.
+spec fn is_arrival(lifts: [Lift], at: Int) -> Bool {
+  at == 0 or (0 < at < lifts.size and lifts[at].slot.turbine != lifts[at - 1].slot.turbine)
+}
+
+spec fn arrivals(lifts: [Lift]) -> Int {
+  range_list(0, lifts.size).count(at => is_arrival(lifts, at))
+}
+
+proof fn one_visit_for_each_arrival(lifts: [Lift], from: Int) {
+  require from == lifts.size or is_arrival(lifts, from)
+  decreases lifts.size - from
+  claim lifts[from..].chunks_by(lift => lift.slot.turbine).size
+    == range_list(from, lifts.size).count(at => is_arrival(lifts, at))
+
+  if from < lifts.size {
+    next = from + lifts[from..].chunks_by(lift => lift.slot.turbine)[0].size
+    prove every at in from..next {
+      lifts[from..][at - from].slot.turbine == lifts[from].slot.turbine
+    }
+
+    prove range_list(from + 1, next).count(at => is_arrival(lifts, at)) == 0
+    prove range_list(from, next).count(at => is_arrival(lifts, at)) == 1
+    one_visit_for_each_arrival(lifts, next)
+  }
+}
+
 // Splits the list wherever the crane moves to another turbine.
-pub fn LiftList.visits(self) -> List<[Lift]> { @lifts.chunks_by(lift => copy lift.slot.turbine) }
+pub fn LiftList.visits(self) -> List<[Lift]> {
+  // **Whole stays.** The visits have all the lifts in order. Each is at one turbine, and there's
+  // one for each time that the crane arrives.
+  claim result.flat_map(visit => visit) == @lifts
+  claim every visit in result {
+    visit.size > 0 and every lift in visit { lift.slot.turbine == visit[0].slot.turbine }
+  }
+
+  claim result.size == arrivals(@lifts)
+
+  proof one_visit_for_each_arrival(@lifts, 0)
+  @lifts.chunks_by(lift => copy lift.slot.turbine)
+}
 
 pub fn LiftList.work(self) -> CraneWork {
+  // **True counts.**
+  claim result.lifts == @lifts.size and result.visits == arrivals(@lifts)
+  claim result.is_fewest == @is_fewest
+
   CraneWork { lifts: @lifts.size, visits: @visits().size, is_fewest: @is_fewest }
 }
