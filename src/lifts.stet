@@ -1,4 +1,6 @@
 // The crane work that turns the blades' present arrangement into the planned one.
+part proofs/lifts
+
 import ./board { Blade, Board, Place, Slot }
 import ./route { Stops }
 import ./units { Name }
@@ -59,6 +61,40 @@ spec fn removes_before_fitting(lifts: [Lift], blades: [Blade]) -> Bool {
   }
 }
 
+spec fn slot_at(place: Place) -> Slot? {
+  if place is :rotor(slot) { slot } else { none }
+}
+
+// Where a blade hangs once a crew has done this many of the lifts, or none if it's on the ground.
+spec fn slot_after(lifts: [Lift], done: Int, index: Int, blade: Blade) -> Slot? {
+  decreases done
+
+  if done <= 0 or done > lifts.size { return slot_at(blade.now) }
+  last = lifts[done - 1]
+  if last.blade != index { return slot_after(lifts, done - 1, index, blade) }
+  if last.action is :fit { last.slot } else { none }
+}
+
+// When its turn comes, a removal finds its blade in that position. A fitting finds its blade on the
+// ground, and the position empty.
+spec fn can_be_done(lifts: [Lift], at: Int, blades: [Blade]) -> Bool {
+  lift = lifts.get(at) else return false
+  lift.blade < blades.size and every index, blade in blades {
+    found = slot_after(lifts, at, index, blade)
+    if lift.action is :remove {
+      index != lift.blade or found == lift.slot
+    } else {
+      found != lift.slot and (index != lift.blade or found is none)
+    }
+  }
+}
+
+spec fn ends_as_planned(lifts: [Lift], blades: [Blade]) -> Bool {
+  every index, blade in blades {
+    slot_after(lifts, lifts.size, index, blade) == slot_at(blade.planned)
+  }
+}
+
 pub fn plan(farm: Board) -> LiftList {
   // **No idle lifts.** A blade that ends where it began is never lifted.
   claim has_only_needed_lifts(result.lifts, farm.blades)
@@ -69,8 +105,13 @@ pub fn plan(farm: Board) -> LiftList {
   // **Remove first.**
   claim removes_before_fitting(result.lifts, farm.blades)
 
+  // **It can be followed.** A crew can do each lift in turn, and the rotors are then as planned.
+  claim every at in 0..result.lifts.size { can_be_done(result.lifts, at, farm.blades) }
+  claim ends_as_planned(result.lifts, farm.blades)
+
   timetable = Timetable.new(farm)
   lifts = needed_lifts(farm.blades).sorted_by(lift => timetable.turn(lift, farm.blades[lift.blade]))
+  proof can_be_followed(lifts, farm.blades)
   LiftList { lifts, is_fewest: timetable.is_shortest }
 }
 
@@ -125,24 +166,6 @@ spec fn is_arrival(lifts: [Lift], at: Int) -> Bool {
 
 spec fn arrivals(lifts: [Lift]) -> Int {
   range_list(0, lifts.size).count(at => is_arrival(lifts, at))
-}
-
-proof fn one_visit_for_each_arrival(lifts: [Lift], from: Int) {
-  require from == lifts.size or is_arrival(lifts, from)
-  decreases lifts.size - from
-  claim lifts[from..].chunks_by(lift => lift.slot.turbine).size
-    == range_list(from, lifts.size).count(at => is_arrival(lifts, at))
-
-  if from < lifts.size {
-    next = from + lifts[from..].chunks_by(lift => lift.slot.turbine)[0].size
-    prove every at in from..next {
-      lifts[from..][at - from].slot.turbine == lifts[from].slot.turbine
-    }
-
-    prove range_list(from + 1, next).count(at => is_arrival(lifts, at)) == 0
-    prove range_list(from, next).count(at => is_arrival(lifts, at)) == 1
-    one_visit_for_each_arrival(lifts, next)
-  }
 }
 
 // Splits the list wherever the crane moves to another turbine.
