@@ -95,11 +95,23 @@ pub proof fn no_odd_one_out(a: Int, b: Int, c: Int, tenths: Int) {
   }
 }
 
-pub fn judge_set(turbine: Turbine, a: Blade, b: Blade, c: Blade) -> Rotor {
-  claim (result.verdict is :passes) == is_good_set(turbine, a, b, c)
-  claim result.imbalance is some(shown)
+// Whether this is the imbalance of these blades, rounded up, and the verdict that they deserve.
+pub spec fn describes(rotor: Rotor, turbine: Turbine, a: Blade, b: Blade, c: Blade) -> Bool {
+  are_compatible = a.blade_type == b.blade_type == c.blade_type == turbine.blade_type
+  rotor.imbalance is some(shown)
     and is_within(moment_of(a), moment_of(b), moment_of(c), shown.units)
     and not is_within(moment_of(a), moment_of(b), moment_of(c), shown.units - 1)
+    and match rotor.verdict {
+      :passes => is_good_set(turbine, a, b, c)
+      :over_tolerance => are_compatible and not is_good_set(turbine, a, b, c)
+      :wrong_type => not are_compatible
+      :incomplete => false
+    }
+}
+
+pub fn judge_set(turbine: Turbine, a: Blade, b: Blade, c: Blade) -> Rotor {
+  claim (result.verdict is :passes) == is_good_set(turbine, a, b, c)
+  claim describes(result, turbine, a, b, c)
 
   net = imbalance(static_moment(a), static_moment(b), static_moment(c))
   verdict: Verdict = if not (suits(a, turbine) and suits(b, turbine) and suits(c, turbine)) {
@@ -115,7 +127,7 @@ pub fn judge_set(turbine: Turbine, a: Blade, b: Blade, c: Blade) -> Rotor {
 
 pub fn suits(blade: Blade, turbine: Turbine) -> Bool { blade.blade_type == turbine.blade_type }
 
-spec fn is_planned_at(blade: Blade, turbine: Turbine, position: Position) -> Bool {
+pub spec fn is_planned_at(blade: Blade, turbine: Turbine, position: Position) -> Bool {
   blade.planned is :rotor(slot) and slot.turbine == turbine.name and slot.position == position
 }
 
@@ -129,6 +141,24 @@ pub fn judge(farm: Board, turbine: Turbine) -> Rotor {
           and is_planned_at(b, turbine, :b)
           and is_planned_at(c, turbine, :c)
           and is_good_set(turbine, a, b, c)
+      }
+    }
+  }
+
+  // **True figures.** A rotor with a gap has no imbalance, and any other has that of its own
+  // blades.
+  claim (result == incomplete) == any position: Position {
+    every blade in farm.blades { not is_planned_at(blade, turbine, position) }
+  }
+
+  claim every a in farm.blades {
+    every b in farm.blades {
+      every c in farm.blades {
+        if is_planned_at(a, turbine, :a)
+            and is_planned_at(b, turbine, :b)
+            and is_planned_at(c, turbine, :c) {
+          describes(result, turbine, a, b, c)
+        }
       }
     }
   }
