@@ -126,23 +126,30 @@ pub fn Board.add_blade(edit self, blade: Blade) {
   @blades.push(blade)
 }
 
+// Whether all that has changed is the plan for this blade, and for the one that it swaps with.
+pub spec fn is_move(before: Board, after: Board, index: Size, to: Place) -> Bool {
+  moved = before.blades.get(index) else return false
+  after.turbines == before.turbines
+    and after.blades.size == before.blades.size
+    and every i, blade in before.blades {
+      after.blades[i] == Blade {
+        ..blade,
+        planned: if i == index {
+          to
+        } else if to is :rotor(_) and blade.planned == to {
+          moved.planned
+        } else {
+          blade.planned
+        },
+      }
+    }
+}
+
 // Plans for a blade to go to another place. If that's a position with a blade in it, the two swap.
 pub fn Board.move(edit self, index: Size, to: Place) {
   require index < @blades.size, is_real(to, @turbines)
 
-  claim @turbines == old @turbines and @blades.size == old @blades.size
-  claim every i, before in old @blades {
-    @blades[i] == Blade {
-      ..before,
-      planned: if i == index {
-        to
-      } else if to is :rotor(_) and before.planned == to {
-        (old @blades)[index].planned
-      } else {
-        before.planned
-      },
-    }
-  }
+  claim is_move(old self, self, index, to)
 
   if to is :rotor(_) and @find_planned(to) is some(displaced) {
     @blades[displaced].planned = @blades[index].planned

@@ -13,8 +13,23 @@ pub type Survey {
   pub readonly yard: List<Size>,
   pub readonly shop: List<Size>,
 }
+  // **Never stale.** Its verdicts, its lifts and its counts are those of its own board.
+  claim @rotors.size == @farm.turbines.size
+  claim every row, turbine in @farm.turbines { @rotors[row] == balance.judge(@farm, turbine) }
+  claim @lift_list == lifts.plan(@farm)
+  claim @work == @lift_list.work()
+  // **Listed once.** The yard and the shop list each of their blades once, and no others.
+  claim lists_once(@yard, @farm, :yard) and lists_once(@shop, @farm, :shop)
+
+spec fn lists_once(listed: [Size], farm: Board, place: Place) -> Bool {
+  listed.all_distinct(index => index)
+    and (every index in listed { index < farm.blades.size })
+    and every index, blade in farm.blades { listed.has(index) == (blade.planned == place) }
+}
 
 pub fn Survey.new(take farm: Board) -> Survey {
+  claim result.farm == old farm
+
   rotors = farm.turbines.map(turbine => balance.judge(farm, turbine))
   lift_list = lifts.plan(farm)
   work = lift_list.work()
@@ -22,9 +37,15 @@ pub fn Survey.new(take farm: Board) -> Survey {
   Survey { farm, rotors, lift_list, work, yard, shop }
 }
 
-pub fn Survey.after_move(self, blade: Size, to: Place) -> Survey { Survey.new(@moved(blade, to)) }
+pub fn Survey.after_move(self, blade: Size, to: Place) -> Survey {
+  claim board.is_move(@farm, result.farm, blade, to)
+
+  Survey.new(@moved(blade, to))
+}
 
 pub fn Survey.work_after_move(self, blade: Size, to: Place) -> CraneWork {
+  claim if @after_move(blade, to) returns after { result == after.work }
+
   lifts.plan(@moved(blade, to)).work()
 }
 
@@ -38,8 +59,14 @@ fn Survey.moved(self, blade: Size, to: Place) -> Board {
 
 // Sorts the blades so that those that match each other are side by side.
 fn stock(farm: Board, place: Place) -> List<Size> {
+  claim lists_once(result, farm, place)
+
   var indexes = List<Size>()
   for index, blade in farm.blades {
+    invariant indexes.all_distinct(each => each)
+    invariant every each in indexes { each < index and farm.blades[each].planned == place }
+    invariant every done in 0..index { farm.blades[done].planned != place or indexes.has(done) }
+
     if blade.planned == place { indexes.push(index) }
   }
 
