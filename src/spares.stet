@@ -10,6 +10,50 @@ spec fn is_spare(blade: Blade, turbine: Turbine) -> Bool {
   blade.planned is :yard and blade.blade_type == turbine.blade_type
 }
 
+// Whether the plan puts this blade in one of the rotor's other two positions.
+spec fn stays(blade: Blade, turbine: Turbine, position: Position) -> Bool {
+  blade.planned is :rotor(slot) and slot.turbine == turbine.name and slot.position != position
+}
+
+// Whether `second` and `third` could complete the rotor once `first` is in this position. They
+// include every blade that stays, and are otherwise spares.
+spec fn is_full_set(
+  blades: [Blade],
+  turbine: Turbine,
+  position: Position,
+  first: Int,
+  second: Int,
+  third: Int,
+) -> Bool {
+  first != second and first != third and second != third and every index, blade in blades {
+    if index == second or index == third {
+      stays(blade, turbine, position) or is_spare(blade, turbine)
+    } else {
+      not stays(blade, turbine, position)
+    }
+  }
+}
+
+// Its imbalance and verdict are those of a full set, whose other spares are its partners.
+spec fn has_true_figures(
+  spare: Spare,
+  blades: [Blade],
+  turbine: Turbine,
+  position: Position,
+) -> Bool {
+  if spare.rotor == balance.incomplete { return spare.partners.size == 0 }
+  a = blades.get(spare.blade) else return false
+  any second, b in blades {
+    any third, c in blades {
+      is_full_set(blades, turbine, position, spare.blade, second, third)
+        and balance.describes(spare.rotor, turbine, a, b, c)
+        and spare.partners.size == Int(is_spare(b, turbine)) + Int(is_spare(c, turbine))
+        and (not is_spare(b, turbine) or spare.partners.has(second))
+        and (not is_spare(c, turbine) or spare.partners.has(third))
+    }
+  }
+}
+
 pub fn rank(farm: Board, turbine: Turbine, position: Position) -> List<Spare> {
   // **The right blades.** It offers every yard blade of the turbine's type, and no other.
   claim every spare in result {
@@ -22,6 +66,13 @@ pub fn rank(farm: Board, turbine: Turbine, position: Position) -> List<Spare> {
     }
   }
 
+  // **No blade twice.** No spare is listed twice, or is its own partner.
+  claim result.all_distinct(spare => spare.blade)
+  claim every spare in result { not spare.partners.has(spare.blade) }
+
+  // **True figures.**
+  claim every spare in result { has_true_figures(spare, farm.blades, turbine, position) }
+
   // **Best first.**
   claim every i, better in result {
     every j, worse in result {
@@ -31,17 +82,26 @@ pub fn rank(farm: Board, turbine: Turbine, position: Position) -> List<Spare> {
     }
   }
 
-  others = Position.all.filter(other => other != position)
-  mounted = others.filter_map(other => farm.find_planned(turbine.place(other)))
+  mounted = staying_blades(farm, turbine, position)
   pool = spare_blades(farm.blades, turbine).sorted_by(index => static_moment(farm.blades[index]))
-  matcher = Matcher { blades: farm.blades, turbine, mounted, pool }
+  matcher = Matcher { blades: farm.blades, turbine, position, mounted, pool }
   spares = pool.map(blade => matcher.best_set(blade))
   spares.sorted_by(spare => {
     (shortfall(spare.rotor), effort(farm.blades[spare.blade], turbine.place(position)))
   })
 }
 
+fn staying_blades(farm: Board, turbine: Turbine, position: Position) -> List<Size> {
+  claim result.size <= 2 and result.all_distinct(index => index)
+  claim every index in result { index < farm.blades.size }
+  claim every index, blade in farm.blades { result.has(index) == stays(blade, turbine, position) }
+
+  others = Position.all.filter(other => other != position)
+  others.filter_map(other => farm.find_planned(turbine.place(other)))
+}
+
 fn spare_blades(blades: [Blade], turbine: Turbine) -> List<Size> {
+  claim result.all_distinct(index => index)
   claim every index in result { index < blades.size and is_spare(blades[index], turbine) }
   claim every index, blade in blades {
     if is_spare(blade, turbine) { result.has(index) }
@@ -67,15 +127,42 @@ fn effort(blade: Blade, target: Place) -> Int {
 }
 
 // `mounted` has the rotor's other blades, and `pool` has the spares in order of static moment.
-type Matcher { blades: [Blade], turbine: read Turbine, mounted: [Size], pool: [Size] }
+type Matcher {
+  blades: [Blade],
+  turbine: read Turbine,
+  position: Position,
+  mounted: [Size],
+  pool: [Size],
+}
+  claim @mounted.size <= 2 and @mounted.all_distinct(index => index)
+  claim every index in @mounted { index < @blades.size }
+  claim every index, blade in @blades { @mounted.has(index) == stays(blade, @turbine, @position) }
+  claim @pool.all_distinct(index => index)
+  claim every index in @pool { index < @blades.size }
+  claim every index, blade in @blades { @pool.has(index) == is_spare(blade, @turbine) }
 
 fn Matcher.best_set(self, blade: Size) -> Spare {
-  claim result.blade == blade
+  proved require @pool.has(blade)
+
+  claim result.blade == blade and not result.partners.has(blade)
+  claim has_true_figures(result, @blades, @turbine, @position)
 
   var best = Spare { blade, rotor: balance.incomplete, partners: [] }
   for partners in @likely_partners(blade) {
+    invariant best.blade == blade and not best.partners.has(blade)
+    invariant has_true_figures(best, @blades, @turbine, @position)
+
     set = ([blade] + partners + @mounted).map(index => copy @blades[index])
     rotor = balance.judge_set(@turbine, set[0], set[1], set[2])
+    spec indexes = [blade] + partners + @mounted
+    prove is_full_set(@blades, @turbine, @position, blade, indexes[1], indexes[2])
+    prove balance.describes(
+      rotor,
+      @turbine,
+      @blades[blade],
+      @blades[indexes[1]],
+      @blades[indexes[2]],
+    )
     if shortfall(rotor) < shortfall(best.rotor) { best = Spare { blade, rotor, partners } }
   }
 
@@ -86,6 +173,12 @@ fn Matcher.best_set(self, blade: Size) -> Spare {
 // best when it's nearest to the mean of the other two, and two more when they're nearest to the
 // first.
 fn Matcher.likely_partners(self, blade: Size) -> List<List<Size>> {
+  claim every partners in result {
+    partners.size + @mounted.size == 2
+      and partners.all_distinct(index => index)
+      and every index in partners { index != blade and @pool.has(index) }
+  }
+
   moment = static_moment(@blades[blade])
   match @mounted {
     [] => {
@@ -100,6 +193,9 @@ fn Matcher.likely_partners(self, blade: Size) -> List<List<Size>> {
 // Returns, in order, the spares around this moment, with at least two on each side if there are
 // any.
 fn Matcher.nearest(self, moment: Int, except: Size) -> List<Size> {
+  claim result.all_distinct(index => index)
+  claim every index in result { index != except and @pool.has(index) }
+
   middle = @pool.partition_point(index => static_moment(@blades[index]) < moment)
   (@pool[..middle].last_items(3) + @pool[middle..].first_items(3)).filter(index => index != except)
 }
