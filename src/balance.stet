@@ -37,7 +37,7 @@ spec fn doubled_net_squared(a: Int, b: Int, c: Int) -> Int {
   (2 * a - b - c) * (2 * a - b - c) + 3 * (b - c) * (b - c)
 }
 
-spec fn is_within(a: Int, b: Int, c: Int, tenths: Int) -> Bool {
+pub spec fn is_within(a: Int, b: Int, c: Int, tenths: Int) -> Bool {
   tenths >= 0 and doubled_net_squared(a, b, c) <= (2000 * tenths) * (2000 * tenths)
 }
 
@@ -67,7 +67,7 @@ pub fn imbalance(a: StaticMoment, b: StaticMoment, c: StaticMoment) -> KilogramM
   KilogramMetres.units(enough)
 }
 
-spec fn moment_of(blade: Blade) -> Int { blade.mass.units * blade.balance_point.units }
+pub spec fn moment_of(blade: Blade) -> Int { blade.mass.units * blade.balance_point.units }
 
 spec fn is_good_set(turbine: Turbine, a: Blade, b: Blade, c: Blade) -> Bool {
   a.blade_type == turbine.blade_type
@@ -93,6 +93,14 @@ pub proof fn no_odd_one_out(a: Int, b: Int, c: Int, tenths: Int) {
     bounds_difference(b, c, a, tenths)
     bounds_difference(c, a, b, tenths)
   }
+}
+
+// A set stays within a tolerance if one moment comes nearer to the mean of the other two.
+pub proof fn nearer_stays_within(a: Int, b: Int, far: Int, nearer: Int, tenths: Int) {
+  require is_within(a, b, far, tenths), (2 * nearer - a - b).abs() <= (2 * far - a - b).abs()
+  claim is_within(a, b, nearer, tenths)
+
+  prove (2 * nearer - a - b) * (2 * nearer - a - b) <= (2 * far - a - b) * (2 * far - a - b)
 }
 
 // Whether this is the imbalance of these blades, rounded up, and the verdict that they deserve.

@@ -1,4 +1,6 @@
 // Ranks the yard's blades for one position on a rotor.
+part proofs/spares
+
 import ./balance { Rotor, static_moment }
 import ./board { Blade, Board, Place, Position, Turbine }
 
@@ -54,6 +56,39 @@ spec fn has_true_figures(
   }
 }
 
+spec fn moment_at(blades: [Blade], index: Int) -> Int {
+  opaque
+
+  claim result >= 0
+
+  if blades.get(index) is some(blade) { balance.moment_of(blade) } else { 0 }
+}
+
+// Whether these three blades would show less imbalance than that rotor. Any three beat one that's
+// incomplete.
+spec fn beats(blades: [Blade], first: Int, second: Int, third: Int, rotor: Rotor) -> Bool {
+  opaque
+  shown = rotor.imbalance else return true
+  (a, b, c) = (moment_at(blades, first), moment_at(blades, second), moment_at(blades, third))
+  balance.is_within(a, b, c, shown.units - 1)
+}
+
+// Whether no way to complete the rotor around `first` does better than this.
+spec fn is_unbeaten(
+  rotor: Rotor,
+  blades: [Blade],
+  turbine: Turbine,
+  position: Position,
+  first: Int,
+) -> Bool {
+  every second in 0..blades.size {
+    every third in 0..blades.size {
+      not is_full_set(blades, turbine, position, first, second, third)
+        or not beats(blades, first, second, third, rotor)
+    }
+  }
+}
+
 pub fn rank(farm: Board, turbine: Turbine, position: Position) -> List<Spare> {
   // **The right blades.** It offers every yard blade of the turbine's type, and no other.
   claim every spare in result {
@@ -72,6 +107,12 @@ pub fn rank(farm: Board, turbine: Turbine, position: Position) -> List<Spare> {
 
   // **True figures.**
   claim every spare in result { has_true_figures(spare, farm.blades, turbine, position) }
+
+  // **Best partners.** No others would give a spare a lower figure, and it only has none if the
+  // rotor can't be completed.
+  claim every spare in result {
+    is_unbeaten(spare.rotor, farm.blades, turbine, position, spare.blade)
+  }
 
   // **Best first.**
   claim every i, better in result {
@@ -126,6 +167,29 @@ fn effort(blade: Blade, target: Place) -> Int {
   if blade.now == target { 0 } else if blade.now is :rotor(_) { 2 } else { 1 }
 }
 
+spec fn is_in_order(blades: [Blade], indexes: [Size]) -> Bool {
+  every j in 0..indexes.size {
+    every i in 0..j {
+      moment_at(blades, indexes[i]) <= moment_at(blades, indexes[j])
+    }
+  }
+}
+
+// Whether a blade is in this run, or beyond an end of it that has two blades on that side of
+// `moment`.
+spec fn covers(blades: [Blade], near: [Size], moment: Int, index: Size) -> Bool {
+  if near.has(index) { return true }
+  if near.size < 2 { return false }
+  own = moment_at(blades, index)
+  last = near.size - 1
+  (own <= moment_at(blades, near[0]) and moment_at(blades, near[1]) <= moment)
+    or (own >= moment_at(blades, near[last]) and moment_at(blades, near[last - 1]) >= moment)
+}
+
+spec fn beats_with(blades: [Blade], first: Int, others: [Size], rotor: Rotor) -> Bool {
+  others.size == 2 and beats(blades, first, others[0], others[1], rotor)
+}
+
 // `mounted` has the rotor's other blades, and `pool` has the spares in order of static moment.
 type Matcher {
   blades: [Blade],
@@ -137,7 +201,7 @@ type Matcher {
   claim @mounted.size <= 2 and @mounted.all_distinct(index => index)
   claim every index in @mounted { index < @blades.size }
   claim every index, blade in @blades { @mounted.has(index) == stays(blade, @turbine, @position) }
-  claim @pool.all_distinct(index => index)
+  claim @pool.all_distinct(index => index) and is_in_order(@blades, @pool)
   claim every index in @pool { index < @blades.size }
   claim every index, blade in @blades { @pool.has(index) == is_spare(blade, @turbine) }
 
@@ -146,9 +210,15 @@ fn Matcher.best_set(self, blade: Size) -> Spare {
 
   claim result.blade == blade and not result.partners.has(blade)
   claim has_true_figures(result, @blades, @turbine, @position)
+  claim is_unbeaten(result.rotor, @blades, @turbine, @position, blade)
 
   var best = Spare { blade, rotor: balance.incomplete, partners: [] }
-  for partners in @likely_partners(blade) {
+  likely = @likely_partners(blade)
+  for at, partners in likely {
+    invariant every done in 0..at {
+      not beats_with(@blades, blade, likely[done] + @mounted, best.rotor)
+    }
+
     invariant best.blade == blade and not best.partners.has(blade)
     invariant has_true_figures(best, @blades, @turbine, @position)
 
@@ -163,6 +233,12 @@ fn Matcher.best_set(self, blade: Size) -> Spare {
       @blades[indexes[1]],
       @blades[indexes[2]],
     )
+    prove not beats_with(@blades, blade, partners + @mounted, rotor)
+    prove shortfall(rotor) < Int.max_value()
+    prove if shortfall(rotor) >= shortfall(best.rotor) {
+      not beats_with(@blades, blade, partners + @mounted, best.rotor)
+    }
+
     if shortfall(rotor) < shortfall(best.rotor) { best = Spare { blade, rotor, partners } }
   }
 
@@ -179,14 +255,52 @@ fn Matcher.likely_partners(self, blade: Size) -> List<List<Size>> {
       and every index in partners { index != blade and @pool.has(index) }
   }
 
+  claim every rotor: Rotor {
+    is_unbeaten(rotor, @blades, @turbine, @position, blade)
+      or any partners in result { beats_with(@blades, blade, partners + @mounted, rotor) }
+  }
+
   moment = static_moment(@blades[blade])
+  prove moment == moment_at(@blades, blade)
   match @mounted {
     [] => {
       near = @nearest(moment, blade)
-      List.filled_by(max(near.size - 1, 0), at => copy near[at..at + 2])
+      pairs = List.filled_by(max(near.size - 1, 0), at => copy near[at..at + 2])
+      prove every rotor: Rotor {
+        is_unbeaten(rotor, @blades, @turbine, @position, blade)
+          or any partners in pairs { beats_with(@blades, blade, partners + @mounted, rotor) }
+      } by {
+        two_gaps(self, near, blade, rotor)
+        prove every at in 1..near.size {
+          beats(@blades, blade, near[at - 1], near[at], rotor)
+            == beats_with(@blades, blade, pairs[at - 1] + @mounted, rotor)
+        }
+      }
+
+      pairs
     }
-    [other] => @nearest((moment + static_moment(@blades[other])) / 2, blade).map(third => [third])
-    else => [[]]
+    [other] => {
+      near = @nearest((moment + static_moment(@blades[other])) / 2, blade)
+      prove static_moment(@blades[other]) == moment_at(@blades, other)
+      prove every rotor: Rotor {
+        is_unbeaten(rotor, @blades, @turbine, @position, blade)
+          or any index in near { beats(@blades, blade, index, other, rotor) }
+      } by {
+        one_gap(self, near, blade, rotor)
+      }
+
+      near.map(third => [third])
+    }
+    else => {
+      prove every rotor: Rotor {
+        is_unbeaten(rotor, @blades, @turbine, @position, blade)
+          or beats_with(@blades, blade, @mounted, rotor)
+      } by {
+        no_gap(self, blade, rotor)
+      }
+
+      [[]]
+    }
   }
 }
 
@@ -195,7 +309,14 @@ fn Matcher.likely_partners(self, blade: Size) -> List<List<Size>> {
 fn Matcher.nearest(self, moment: Int, except: Size) -> List<Size> {
   claim result.all_distinct(index => index)
   claim every index in result { index != except and @pool.has(index) }
+  claim is_in_order(@blades, result)
+  claim every index in @pool { index == except or covers(@blades, result, moment, index) }
 
   middle = @pool.partition_point(index => static_moment(@blades[index]) < moment)
-  (@pool[..middle].last_items(3) + @pool[middle..].first_items(3)).filter(index => index != except)
+  prove every at, index in @pool { (at < middle) == (moment_at(@blades, index) < moment) }
+  around = @pool[..middle].last_items(3) + @pool[middle..].first_items(3)
+  prove around == @pool[max(middle - 3, 0)..min(middle + 3, @pool.size)]
+  near = around.filter(index => index != except)
+  proof covers_the_pool(@blades, @pool, near, moment, middle, except)
+  near
 }
