@@ -35,7 +35,8 @@
 - Spares can be ranked for a filled position too. Choosing one sends the old blade to the yard.
 - If a rotor has other gaps, each spare is ranked with the best other spares for those. Its extra
   crane work counts only itself.
-- Of spares that tie, the one that already hangs there is first, and then those on the ground.
+- Spares are compared by the figure that's shown, so those within the same 0.1 kg·m tie. Of those,
+  the one that already hangs there is first, and then those on the ground.
 - A lift is one removal or one fitting, so moving a blade between positions takes two. A move
   between the yard and the shop takes none, and is listed separately.
 - The lift list begins by naming every rotor that won't pass once it's carried out.

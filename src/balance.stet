@@ -135,7 +135,7 @@ pub fn judge_set(turbine: Turbine, a: Blade, b: Blade, c: Blade) -> Rotor {
 
 pub fn suits(blade: Blade, turbine: Turbine) -> Bool { blade.blade_type == turbine.blade_type }
 
-pub spec fn is_planned_at(blade: Blade, turbine: Turbine, position: Position) -> Bool {
+spec fn is_planned_at(blade: Blade, turbine: Turbine, position: Position) -> Bool {
   blade.planned is :rotor(slot) and slot.turbine == turbine.name and slot.position == position
 }
 

@@ -43,6 +43,7 @@ spec fn has_true_figures(
   turbine: Turbine,
   position: Position,
 ) -> Bool {
+  opaque
   if spare.rotor == balance.incomplete { return spare.partners.size == 0 }
   a = blades.get(spare.blade) else return false
   any second, b in blades {
@@ -81,6 +82,7 @@ spec fn is_unbeaten(
   position: Position,
   first: Int,
 ) -> Bool {
+  opaque
   every second in 0..blades.size {
     every third in 0..blades.size {
       not is_full_set(blades, turbine, position, first, second, third)
@@ -119,6 +121,28 @@ pub fn rank(farm: Board, turbine: Turbine, position: Position) -> List<Spare> {
     every j, worse in result {
       if i < j and better.rotor.imbalance is some(low) and worse.rotor.imbalance is some(high) {
         low <= high
+      }
+    }
+  }
+
+  // **None passed over.** However the rotor is completed, no spare beats one that's ranked above
+  // it.
+  claim every i, higher in result {
+    every j, lower in result {
+      if i < j {
+        is_unbeaten(higher.rotor, farm.blades, turbine, position, lower.blade)
+      }
+    }
+  }
+
+  // **Ties.** Of spares with one figure, the one that hangs there is first, then those on the
+  // ground.
+  claim every i, higher in result {
+    every j, lower in result {
+      if i < j and higher.rotor.imbalance == lower.rotor.imbalance {
+        (first, later) = (farm.blades[higher.blade].now, farm.blades[lower.blade].now)
+        later != turbine.place(position)
+          and (first == turbine.place(position) or first is not :rotor(_) or later is :rotor(_))
       }
     }
   }
@@ -211,6 +235,7 @@ fn Matcher.best_set(self, blade: Size) -> Spare {
   claim result.blade == blade and not result.partners.has(blade)
   claim has_true_figures(result, @blades, @turbine, @position)
   claim is_unbeaten(result.rotor, @blades, @turbine, @position, blade)
+  claim result.rotor.imbalance is none or shortfall(result.rotor) < Int.max_value()
 
   var best = Spare { blade, rotor: balance.incomplete, partners: [] }
   likely = @likely_partners(blade)
@@ -219,6 +244,7 @@ fn Matcher.best_set(self, blade: Size) -> Spare {
       not beats_with(@blades, blade, likely[done] + @mounted, best.rotor)
     }
 
+    invariant best.rotor.imbalance is none or shortfall(best.rotor) < Int.max_value()
     invariant best.blade == blade and not best.partners.has(blade)
     invariant has_true_figures(best, @blades, @turbine, @position)
 

@@ -37,6 +37,24 @@ test "of equal spares, the one that needs the least crane work is first" {
   expect serials(farm) == ["1A", "S0", "2A"]
 }
 
+test "spares tie if they show the same figure, so a lift isn't spent on less than 0.1 kg·m" {
+  var farm = farm_with([:a], [])
+
+  // S0 is 0.0024 kg·m short of the others, and 1A is 0.0054 short.
+  farm.add_blade(Blade { ..blade("S0", 6001.2, :yard), balance_point: 9.998 })
+  farm.revise_blade(0, Blade { ..farm.blades[0], mass: 6001.8, balance_point: 9.997 })
+  move(edit farm, "1A", :yard)
+  expect serials(farm) == ["1A", "S0"]
+  expect rank(farm, turbine("T1"), :a).all(spare => spare.rotor.imbalance == 0.1)
+}
+
+test "no spare passes beside a blade of the wrong type, but one can take its place" {
+  var farm = farm_with([], [6000])
+  farm.revise_blade(1, Blade { ..farm.blades[1], blade_type: "V90" })
+  verdicts = Position.all.map(position => rank(farm, turbine("T1"), position)[0].rotor.verdict)
+  expect verdicts == [:wrong_type, :passes, :wrong_type]
+}
+
 test "a spare isn't its own partner" {
   expect rank(farm_with([:a, :b], [6000]), turbine("T1"), :a)
     == [Spare { blade: 3, rotor: balance.incomplete, partners: [] }]

@@ -124,6 +124,10 @@ proof fn order_is_ignored(blades: [Blade], first: Int, second: Int, third: Int, 
   claim beats(blades, first, second, third, rotor) == beats(blades, first, third, second, rotor)
 }
 
+spec fn is_no_worse(better: Rotor, worse: Rotor) -> Bool {
+  shortfall(better) < shortfall(worse) or better.imbalance == worse.imbalance
+}
+
 proof fn beats_a_worse_rotor(
   blades: [Blade],
   first: Int,
@@ -133,8 +137,23 @@ proof fn beats_a_worse_rotor(
   worse: Rotor,
 ) {
   about beats(blades, first, second, third, better), beats(blades, first, second, third, worse)
-  claim if shortfall(better) < shortfall(worse) and beats(blades, first, second, third, better) {
+  claim if is_no_worse(better, worse) and beats(blades, first, second, third, better) {
     beats(blades, first, second, third, worse)
+  }
+}
+
+proof fn better_rotor_is_unbeaten(
+  blades: [Blade],
+  turbine: Turbine,
+  position: Position,
+  first: Int,
+  better: Rotor,
+  worse: Rotor,
+) {
+  about is_unbeaten(better, blades, turbine, position, first),
+    is_unbeaten(worse, blades, turbine, position, first)
+  claim if is_no_worse(better, worse) and is_unbeaten(worse, blades, turbine, position, first) {
+    is_unbeaten(better, blades, turbine, position, first)
   }
 }
 
