@@ -26,6 +26,13 @@ pub type App {
   past: List<Frozen<Survey>> = [],
   undone: List<Frozen<Survey>> = [],
 }
+  // **Always a way back.** Whatever changes the board keeps the old one for undo. `switch_to` is
+  // only half of a change, so its callers answer for it.
+  claim every method except [undo, switch_to] {
+    (@survey == old @survey and @past == old @past) or @past == old @past + [old @survey]
+  }
+  // A change may renumber the blades, so none is still held after one.
+  claim every method { @survey == old @survey or @held is none }
 
 pub fn App.new(take farm: Board) -> App { App { survey: Frozen.of(Survey.new(farm)) } }
 
@@ -71,6 +78,8 @@ pub fn App.warn(edit self, text: Str) { @notice = Notice { text, is_warning: tru
 // Every change to the board comes through here, so each can be undone. One that's refused changes
 // nothing.
 pub fn App.change(edit self, done: Str, apply: fn(edit Board) fails Refusal) {
+  claim if fails { self == old self }
+
   var farm = copy @survey.farm
   apply(edit farm)
   if farm == @survey.farm {
@@ -99,12 +108,24 @@ fn nearest_row(row: Size, count: Size) -> Size {
 }
 
 pub fn App.undo(edit self) {
+  claim if (old @past).is_empty() {
+    @survey == old @survey and @past == old @past and @undone == old @undone
+  } else {
+    @past + [@survey] == old @past and @undone == old @undone + [old @survey]
+  }
+
   previous = @past.pop() else return @warn("There's nothing to undo.")
   @undone.push(@survey)
   @switch_to(previous, "Undone.")
 }
 
 pub fn App.redo(edit self) {
+  claim if (old @undone).is_empty() {
+    @survey == old @survey and @past == old @past and @undone == old @undone
+  } else {
+    @undone + [@survey] == old @undone and @past == old @past + [old @survey]
+  }
+
   next = @undone.pop() else return @warn("There's nothing to redo.")
   @past.push(@survey)
   @switch_to(next, "Redone.")

@@ -54,6 +54,12 @@ test "a blade goes to the yard or the shop by its key, or by being carried there
   expect desk.shows("There's no blade here.")
 }
 
+test "y sends the blade that's held, and not the one under the cursor" {
+  var desk = Desk.new(full_farm(1))
+  desk.press(" " + right + "y")
+  expect find(desk.farm(), "1A").planned == :yard and find(desk.farm(), "1B").planned != :yard
+}
+
 test "moves are undone and redone, until there's a new one" {
   var desk = Desk.new(full_farm(1))
   desk.press("y" + right + "ruu")
