@@ -2,6 +2,7 @@
 //
 // Sorts a wind farm's blades into balanced sets of three, on a board that's kept in FILE.
 import cli
+import file_changes
 import io
 import screen_io { ScreenIo }
 import terminal
@@ -20,6 +21,10 @@ data Options {
 }
 
 Options is cli.Cli { file as "FILE" }
+
+// **One way to write.** Every save first checks that nobody else has changed the file.
+claim never uses files except [file_changes.snapshot, file_changes.Snapshot.replace_if_unchanged]
+claim never uses file_changes.Snapshot.replace_if_unchanged except [Saved.update]
 
 // How long the program has to finish after a signal such as SIGTERM.
 const time_to_stop = 5s

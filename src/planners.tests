@@ -1,7 +1,7 @@
 // These tests run whole programs on a simulated machine, to kill them and to run two at once.
 import json
 import tasks
-import server/scenarios { HostProcess, read_file, start_command, write_file }
+import server/scenarios { HostProcess, main_host, read_file, start_command, write_file }
 import ./board { Board, Place }
 import ./farms { full_farm }
 import ./main
@@ -24,6 +24,44 @@ test "a move is saved even if the program is then killed" with scenarios {
     pause()
     planner.signal(:kill)
     expect saved_places()[0] == :yard
+  })
+}
+
+test "a save that failed is made once the disk has room, with no key pressed" with scenarios {
+  scenarios.run(main.main, autostart: false, () => {
+    write_file("farm.json", storage.encode(full_farm(1)))
+    main_host().edit_disk((edit disk) => disk.free_bytes = 0)
+    planner = start()
+    planner.type_text("y")
+    pause()
+    expect planner.terminal_output().contains("NOT SAVED") and saved_places()[0] != :yard
+
+    main_host().edit_disk((edit disk) => disk.free_bytes = 1_000_000)
+    pause()
+    planner.signal(:kill)
+    expect saved_places()[0] == :yard
+  })
+}
+
+test "a kill, a power cut or a failing disk leaves the old board or the new one" with scenarios {
+  scenarios.run(main.main, autostart: false, () => {
+    var farm = full_farm(1)
+    before = storage.encode(farm)
+    farm.move(0, :yard)
+    after = storage.encode(farm)
+    write_file("farm.json", before)
+
+    var is_saved = false
+    simulate(() => {
+      planner = start()
+      planner.type_text("y")
+      pause()
+      planner.type_text("q")
+      is_saved = planner.wait_for_exit(60s) == 0
+    })
+
+    found = read_file("farm.json")
+    expect found == after or (found == before and not is_saved)
   })
 }
 

@@ -24,6 +24,24 @@ pub fn Saved.holds(self, farm: Board) -> Bool {
 
 // Fails with `changed` if someone else has written the file, so that their work isn't overwritten.
 pub fn Saved.update(edit self, path: Path, farm: Board) {
+  // **Only this board.** That's all that it writes, and only over bytes that it has read or
+  // written.
+  claim before Snapshot.replace_if_unchanged(seen, to, written) {
+    to == path
+      and written == encode(farm).bytes
+      and (seen.bytes == (old @snapshot).bytes
+        or (seen.bytes is not none and seen.bytes == old @unconfirmed))
+  }
+
+  // **No silent failure.** It only succeeds if it wrote the board, or the file had it already.
+  claim if succeeds {
+    @holds(farm)
+      and (Snapshot.replace_if_unchanged returned _
+        or (old @farm is some(kept) and kept.value == farm))
+  }
+
+  claim if fails { not @holds(farm) }
+
   if @unconfirmed is not none {
     current = file_changes.snapshot(path)
     if current.bytes == @unconfirmed { (@farm, @snapshot) = (none, current) }
