@@ -1,4 +1,5 @@
-import ./farms { blade, full_farm, move, slot }
+import ./balance
+import ./farms { Few, Move, blade, find, full_farm, mixed_farm, move, slot }
 
 test "the list numbers the lifts, groups them by visit and warns of rotors that won't pass" {
   var farm = full_farm(3)
@@ -33,3 +34,75 @@ test "the list numbers the lifts, groups them by visit and warns of rotors that 
 }
 
 expect text(Survey.new(full_farm(1))) == "0 lifts in 0 visits"
+
+// The part of a line that's between these two pieces of text.
+fn between(line: Str, start: Str, end: Str) -> Text {
+  rest = line.cut_text(start).1 else panic("{line} has no {start}")
+  rest.cut_text(end).0
+}
+
+test "a crew that reads only the printed list ends with the plan, in the work that it states" (
+  moves: List<Move>,
+) {
+  farm = mixed_farm(moves)
+  printed = text(Survey.new(farm))
+  var places = Map<Text, Text>(), turbine = "", lift_count = 0, visit_count = 0
+  for each in farm.blades { places[each.serial] = each.now.label() }
+
+  for line in printed.lines() {
+    match line.words().list() {
+      ["Visit", number, name] => {
+        visit_count += 1
+        expect number == "{visit_count}:" and name != turbine
+        turbine = name
+      }
+      [number, "Remove", serial, ..] => {
+        lift_count += 1
+        expect number == "{lift_count}."
+          and places[serial] == "{turbine} {between(line, " from ", ",")}"
+        destination = between(line, ", for ", "\n")
+        places[serial] = if destination.starts_with("the ") {
+          destination
+        } else {
+          "bound for {destination}"
+        }
+      }
+      [number, "Fit", serial, ..] => {
+        lift_count += 1
+        position = "{turbine} {between(line, " at ", ",")}"
+        origin = between(line, ", from ", "\n")
+        expect number == "{lift_count}." and origin == find(farm, serial).now.label()
+        expect places[serial]
+          == if origin.starts_with("the ") { origin } else { "bound for {position}" }
+        expect not places.values().has(position)
+        places[serial] = position
+      }
+      ["Take", serial, ..] => {
+        expect places[serial] == between(line, " from ", " to ")
+          and places[serial].starts_with("the ")
+        places[serial] = "the {between(line, " to the ", "\n")}"
+      }
+      else => {}
+    }
+  }
+
+  expect farm.blades.all(each => places[each.serial] == each.planned.label())
+  totals = printed.lines()[0].words().list()
+  expect totals[0] == "{lift_count}" and totals[3] == "{visit_count}"
+}
+
+test "the list warns of just the rotors that won't pass" (moves: List<Move>, odd_blade: Few) {
+  var farm = mixed_farm(moves)
+  farm.revise_blade(odd_blade, Blade { ..farm.blades[odd_blade], blade_type: "V90" })
+  expected = farm.turbines.filter_map(turbine => {
+    verdict = balance.judge(farm, turbine).verdict
+    if verdict is :passes {
+      none
+    } else {
+      some("{turbine.name} won't pass afterward: {verdict.label}")
+    }
+  })
+
+  warnings = lines(Survey.new(farm)).filter(line => line.kind is :warning)
+  expect warnings.map(line => copy line.text) == expected
+}
