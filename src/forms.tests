@@ -22,6 +22,22 @@ test "a figure that can't be read is pointed out, and can be corrected" {
   expect find(desk.farm(), "S1").mass == 6000 and desk.screen.dialog is none
 }
 
+test "each field that's at fault gets the focus, and the board stays as it was" {
+  (keys, field, advice) = each(
+    ("\tb\r\r6000\r10\r", "serial", "Enter the blade's serial."),
+    ("\tbs1\r\x15\r6000\r10\r", "blade_type", "Enter a blade type."),
+    ("\tbs1\r\r6000\r10.0001\r", "balance_point", "Enter 0.001 to 1000 m"),
+    ("t\r\r\r", "turbine_name", "Enter the turbine's name."),
+    ("tt1\r\r\r", "turbine_name", "There's already a turbine T1."),
+    ("tt2\r\x15\r\r", "blade_type", "Enter a blade type."),
+    ("tt2\r\r\x15-1\r", "tolerance", "Enter 0 to 1000000000 kg·m"),
+  )
+  var desk = Desk.new(full_farm(1))
+  desk.press(keys)
+  expect desk.shows(advice) and desk.session.focused_name() == field
+  expect desk.farm() == full_farm(1)
+}
+
 test "a serial that's in use is refused however it's typed, and Esc gives up" {
   var desk = Desk.new(full_farm(1))
   desk.press("\tb 1a \r\r6000\r10\r")

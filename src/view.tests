@@ -1,4 +1,6 @@
-import ./desk { Desk, down, escape, left, right }
+import ./board { Blade, Place }
+import ./lifts
+import ./desk { Desk, down, escape, left, right, up }
 import ./farms { blade, find, full_farm, mixed_farm, move, slot }
 
 test "each rotor shows its blades, its imbalance and its verdict" {
@@ -141,6 +143,77 @@ test "whatever keys are pressed, undoing them all restores the board" (choices: 
 
   desk.press(escape + "u".repeat(choices.size))
   expect desk.farm() == mixed_farm([])
+}
+
+fn marked(shown: Blade) -> Text {
+  "{if shown.now == shown.planned { "" } else { "*" }}{shown.serial}"
+}
+
+// Reads the screen against the board alone, and not against the survey that it was drawn from.
+fn expect_true_to_board(edit desk: Desk) {
+  farm = desk.farm()
+  rows = desk.frame().text().lines().map(line => line.words().list().join(" "))
+  screen = rows.join("\n")
+  var passing = 0
+  for turbine in farm.turbines {
+    cells = Position.all.map(position => {
+      found = farm.blades.first_where(each => each.planned == slot(turbine.name, position))
+      if found is some(fitted) { marked(fitted) } else { "(empty)" }
+    })
+
+    rotor = balance.judge(farm, turbine)
+    figure = if rotor.imbalance is some(net) { "{net}" } else { "-" }
+    expect rows.has(
+      "│ {turbine.name} {cells.join(" ")} {figure} {turbine.tolerance} {rotor.verdict.label} │"
+    )
+    if rotor.verdict is :passes { passing += 1 }
+  }
+
+  work = wording.crane_work(lifts.plan(farm).work())
+  expect rows[0] == "Rotors that pass: {passing} of {farm.turbines.size} Crane: {work}"
+
+  // The yard and the shop are side by side, below their headings.
+  stock_rows =
+    rows.map(row => row.split_text("│").map(cell => "{cell}")).filter(cells => cells.size == 5)
+  for (place, title, column) in [(Place.yard, "Yard", 1), (Place.shop, "Repair shop", 3)] {
+    listed =
+      stock_rows[1..].filter_map(cells => cells[column].words().first().map(word => "{word}"))
+    kept = farm.blades.filter(each => each.planned == place).map(each => marked(each))
+    expect listed.sorted() == kept.sorted() and screen.contains("{title} ({kept.size})")
+  }
+}
+
+table Job            | keys: Text {
+  go_up              | up
+  go_down            | down
+  go_right           | right
+  next_pane          | "\t"
+  carry_down         | " {down} "
+  carry_to_next_pane | " \t "
+  fit_best_spare     | "\r\r"
+  send_to_yard       | "y"
+  send_to_shop       | "r"
+  weigh_again        | "e\r\r\x156009\r\r"
+  change_turbine     | "E\x15N1\r\x15V90\r\r"
+  delete_blade       | "d"
+  settle             | "m"
+  settle_all         | "M"
+  discard            | "X"
+  undo               | "u"
+  redo               | "U"
+}
+
+type Jobs = List<Job> where it.size <= 20
+
+test "whatever is done, the screen shows each blade once, with true verdicts and counts" (
+  jobs: Jobs,
+) {
+  var desk = Desk.new(mixed_farm([]), (80, 44))  // That's tall enough for every blade in one pane.
+  expect_true_to_board(edit desk)
+  for job in jobs {
+    desk.press(job.keys + escape)
+    expect_true_to_board(edit desk)
+  }
 }
 
 test "every screen can be drawn at any size" (columns: u8, rows: u8) {
