@@ -95,14 +95,6 @@ pub proof fn no_odd_one_out(a: Int, b: Int, c: Int, tenths: Int) {
   }
 }
 
-// A set stays within a tolerance if one moment comes nearer to the mean of the other two.
-pub proof fn nearer_stays_within(a: Int, b: Int, far: Int, nearer: Int, tenths: Int) {
-  require is_within(a, b, far, tenths), (2 * nearer - a - b).abs() <= (2 * far - a - b).abs()
-  claim is_within(a, b, nearer, tenths)
-
-  prove (2 * nearer - a - b) * (2 * nearer - a - b) <= (2 * far - a - b) * (2 * far - a - b)
-}
-
 // Whether this is the imbalance of these blades, rounded up, and the verdict that they deserve.
 pub spec fn describes(rotor: Rotor, turbine: Turbine, a: Blade, b: Blade, c: Blade) -> Bool {
   are_compatible = a.blade_type == b.blade_type == c.blade_type == turbine.blade_type

@@ -191,29 +191,6 @@ fn effort(blade: Blade, target: Place) -> Int {
   if blade.now == target { 0 } else if blade.now is :rotor(_) { 2 } else { 1 }
 }
 
-spec fn is_in_order(blades: [Blade], indexes: [Size]) -> Bool {
-  every j in 0..indexes.size {
-    every i in 0..j {
-      moment_at(blades, indexes[i]) <= moment_at(blades, indexes[j])
-    }
-  }
-}
-
-// Whether a blade is in this run, or beyond an end of it that has two blades on that side of
-// `moment`.
-spec fn covers(blades: [Blade], near: [Size], moment: Int, index: Size) -> Bool {
-  if near.has(index) { return true }
-  if near.size < 2 { return false }
-  own = moment_at(blades, index)
-  last = near.size - 1
-  (own <= moment_at(blades, near[0]) and moment_at(blades, near[1]) <= moment)
-    or (own >= moment_at(blades, near[last]) and moment_at(blades, near[last - 1]) >= moment)
-}
-
-spec fn beats_with(blades: [Blade], first: Int, others: [Size], rotor: Rotor) -> Bool {
-  others.size == 2 and beats(blades, first, others[0], others[1], rotor)
-}
-
 // `mounted` has the rotor's other blades, and `pool` has the spares in order of static moment.
 type Matcher {
   blades: [Blade],
@@ -244,7 +221,6 @@ fn Matcher.best_set(self, blade: Size) -> Spare {
       not beats_with(@blades, blade, likely[done] + @mounted, best.rotor)
     }
 
-    invariant best.rotor.imbalance is none or shortfall(best.rotor) < Int.max_value()
     invariant best.blade == blade and not best.partners.has(blade)
     invariant has_true_figures(best, @blades, @turbine, @position)
 
@@ -287,7 +263,6 @@ fn Matcher.likely_partners(self, blade: Size) -> List<List<Size>> {
   }
 
   moment = static_moment(@blades[blade])
-  prove moment == moment_at(@blades, blade)
   match @mounted {
     [] => {
       near = @nearest(moment, blade)
@@ -307,7 +282,6 @@ fn Matcher.likely_partners(self, blade: Size) -> List<List<Size>> {
     }
     [other] => {
       near = @nearest((moment + static_moment(@blades[other])) / 2, blade)
-      prove static_moment(@blades[other]) == moment_at(@blades, other)
       prove every rotor: Rotor {
         is_unbeaten(rotor, @blades, @turbine, @position, blade)
           or any index in near { beats(@blades, blade, index, other, rotor) }
@@ -317,16 +291,7 @@ fn Matcher.likely_partners(self, blade: Size) -> List<List<Size>> {
 
       near.map(third => [third])
     }
-    else => {
-      prove every rotor: Rotor {
-        is_unbeaten(rotor, @blades, @turbine, @position, blade)
-          or beats_with(@blades, blade, @mounted, rotor)
-      } by {
-        no_gap(self, blade, rotor)
-      }
-
-      [[]]
-    }
+    else => [[]]
   }
 }
 
@@ -341,7 +306,6 @@ fn Matcher.nearest(self, moment: Int, except: Size) -> List<Size> {
   middle = @pool.partition_point(index => static_moment(@blades[index]) < moment)
   prove every at, index in @pool { (at < middle) == (moment_at(@blades, index) < moment) }
   around = @pool[..middle].last_items(3) + @pool[middle..].first_items(3)
-  prove around == @pool[max(middle - 3, 0)..min(middle + 3, @pool.size)]
   near = around.filter(index => index != except)
   proof covers_the_pool(@blades, @pool, near, moment, middle, except)
   near

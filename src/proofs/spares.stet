@@ -1,6 +1,29 @@
 // Why a spare's best partners are among the few that are nearest to it in static moment.
 part of spares
 
+spec fn is_in_order(blades: [Blade], indexes: [Size]) -> Bool {
+  every j in 0..indexes.size {
+    every i in 0..j {
+      moment_at(blades, indexes[i]) <= moment_at(blades, indexes[j])
+    }
+  }
+}
+
+// Whether a blade is in this run, or beyond an end of it that has two blades on that side of
+// `moment`.
+spec fn covers(blades: [Blade], near: [Size], moment: Int, index: Size) -> Bool {
+  if near.has(index) { return true }
+  if near.size < 2 { return false }
+  own = moment_at(blades, index)
+  last = near.size - 1
+  (own <= moment_at(blades, near[0]) and moment_at(blades, near[1]) <= moment)
+    or (own >= moment_at(blades, near[last]) and moment_at(blades, near[last - 1]) >= moment)
+}
+
+spec fn beats_with(blades: [Blade], first: Int, others: [Size], rotor: Rotor) -> Bool {
+  others.size == 2 and beats(blades, first, others[0], others[1], rotor)
+}
+
 // Of a run of blades in order of moment, two neighbors do as well as any two.
 proof fn neighbors_suffice(
   blades: [Blade],
@@ -19,9 +42,6 @@ proof fn neighbors_suffice(
     if moment_at(blades, near[low + 1]) >= moment_at(blades, first) {
       nearer_is_no_worse(blades, first, near[low], near[high], near[low + 1], rotor)
     } else {
-      order_is_ignored(blades, first, near[low], near[high], rotor)
-      nearer_is_no_worse(blades, first, near[high], near[low], near[low + 1], rotor)
-      order_is_ignored(blades, first, near[low + 1], near[high], rotor)
       neighbors_suffice(blades, near, first, low + 1, high, rotor)
     }
   }
@@ -43,7 +63,6 @@ proof fn near_blades_suffice(
   decreases Int(not near.has(second)) + Int(not near.has(third))
   claim any at in 1..near.size { beats(blades, first, near[at - 1], near[at], rotor) }
 
-  order_is_ignored(blades, first, second, third, rotor)
   if near.find_where(index => index == second) is some(one)
       and near.find_where(index => index == third) is some(other) {
     neighbors_suffice(blades, near, first, min(one, other), max(one, other), rotor)
@@ -108,16 +127,6 @@ proof fn nearer_is_no_worse(
   require beats(blades, first, second, far, rotor)
 
   claim beats(blades, first, second, nearer, rotor)
-
-  if rotor.imbalance is some(shown) {
-    balance.nearer_stays_within(
-      moment_at(blades, first),
-      moment_at(blades, second),
-      moment_at(blades, far),
-      moment_at(blades, nearer),
-      shown.units - 1,
-    )
-  }
 }
 
 proof fn order_is_ignored(blades: [Blade], first: Int, second: Int, third: Int, rotor: Rotor) {
@@ -157,17 +166,6 @@ proof fn better_rotor_is_unbeaten(
   }
 }
 
-proof fn no_gap(matcher: Matcher, first: Size, rotor: Rotor) {
-  require matcher.mounted.size == 2
-  claim is_unbeaten(rotor, matcher.blades, matcher.turbine, matcher.position, first)
-    or beats_with(matcher.blades, first, matcher.mounted, rotor)
-
-  order_is_ignored(matcher.blades, first, matcher.mounted[0], matcher.mounted[1], rotor)
-  prove every index in matcher.mounted {
-    stays(matcher.blades[index], matcher.turbine, matcher.position)
-  }
-}
-
 proof fn one_gap(matcher: Matcher, near: [Size], first: Size, rotor: Rotor) {
   spec blades = matcher.blades
 
@@ -181,7 +179,6 @@ proof fn one_gap(matcher: Matcher, near: [Size], first: Size, rotor: Rotor) {
   spec has_better = any index in near { beats(blades, first, index, other, rotor) }
   claim has_better or is_unbeaten(rotor, blades, matcher.turbine, matcher.position, first)
 
-  prove stays(blades[other], matcher.turbine, matcher.position)
   prove every third in matcher.pool {
     if third != first
         and (beats(blades, first, other, third, rotor)
@@ -189,7 +186,6 @@ proof fn one_gap(matcher: Matcher, near: [Size], first: Size, rotor: Rotor) {
       has_better
     }
   } by {
-    order_is_ignored(blades, first, other, third, rotor)
     near_third_suffices(blades, near, first, other, third, rotor)
   }
 }
