@@ -35,25 +35,58 @@ its mass times its balance point, **measured from the rotor's axis**. A rotor's 
 vector sum of its three moments, 120° apart, in kg·m. NOTES.md has the other rules.
 
 ## What's proved
-- Each blade has one place now and one in the plan, and no position holds two blades. A move changes
-  only that blade and the one that it swaps with.
-- A rotor passes exactly when it has three blades of its turbine's type within its tolerance. The
-  imbalance of three blades is exact, then rounded up to 0.1 kg·m. In a set that passes, no two
-  moments differ by more than 1.155 tolerances.
-- The lift list never fits a blade before it has been removed from its old rotor, or before the
-  blade in its way has.
+These hold for every call that returns. Nothing proves that the program can't panic or hang.
+
+**The board**
+- Each blade has one place now and one in the plan, and no position holds two blades.
+- A move changes only the plan for that blade and the one that it swaps with. Adding, editing,
+  deleting, marking as done and discarding change just what they name. A turbine that's renamed
+  keeps its blades, with their details and positions.
+- Each of those is refused exactly when NOTES.md says so, and then changes nothing.
+- Every change keeps the board from before it. Undo brings that back, and redo reverses an undo.
+
+That a key or a form asks for the right change is only tested.
+
+**Rotors and spares**
+- A rotor passes exactly when it has three blades of its turbine's type within its tolerance, and
+  any other verdict gives a true reason. Its imbalance is exact, then rounded up to 0.1 kg·m. In a
+  set that passes, no two moments differ by more than 1.155 tolerances.
+- The ranking offers each yard blade of the right type once, and no other.
+- A spare's imbalance and verdict are those of three different blades: itself, those that stay on
+  the rotor, and the spares that it names for any other gaps. No other choice of those would give a
+  lower figure, and it has no figure only if the rotor can't be completed.
+- No spare is ranked above one that could reach a lower figure. Ties go as NOTES.md says.
+
+The extra crane work beside each spare comes from a cache, which is only tested.
+
+**The lift list**
+- It never fits a blade before it has been removed from its old rotor, or before the blade in its
+  way has. A crew can do each lift in turn, and every rotor is then as planned.
 - A blade that ends where it began is never lifted. Any other is removed once if it starts on a
   rotor, and fitted once if it ends on one.
-- The ranking offers every yard blade of the right type and no other, in order of the imbalance that
-  it gives for each. Working out those figures is only tested.
+- The lifts counted are the list's, and the visits counted are its unbroken stays at one turbine.
 
-## What's only tested
-- The count of visits, and that no order needs fewer, against exhaustive searches on small farms.
-  If some 40 or more turbines all exchange blades, the search may stop early. The list is still safe,
-  and the count says "fewer may do".
-- Each spare's imbalance, against trying every way to fill the rotor, and its extra crane work.
-- The screens, the keys, undo, and the wording of the lift list. A script follows the printed list
-  for 1,000 turbines.
-- Saving, including a failing disk, a kill and two planners at once.
+That no order needs fewer visits is only tested, against exhaustive searches on small farms. If some
+40 or more turbines all exchange blades, the search may stop early. The list is still safe, and the
+count says "fewer may do". Moves between the yard and the shop are only tested too.
 
-Entered figures, and any file that's opened, are checked at run time.
+**What the screen and the printed list are drawn from**
+- The verdicts, lifts and counts are always those of the board that they're kept with, and the yard
+  and the shop list each of their blades once, and no other.
+- Working out a move's effect in advance gives the figures of the board after that move.
+
+Drawing and wording them is only tested. Tests read the screen against its board after generated
+keys, and follow the printed list on generated plans and on a farm of 1,000 turbines.
+
+**Saving**
+- The only write is a save of the board, which asks to replace just the bytes that this program
+  last read or tried to write.
+- A save only succeeds if that write did, or the board is the one last known to be in the file.
+  After one that fails, the board doesn't count as saved.
+
+The rest is only tested: reading the board back, saving after each change, the warning and the
+retry, a failing disk, a kill or a power cut during a save, and two planners at once.
+
+## What's checked at run time
+Entered names and figures are checked against their limits, and a file that's opened against those
+and the board's rules. Each change checks that the blade, turbine or place that it's given exists.
