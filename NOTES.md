@@ -29,7 +29,8 @@
   1,000,000,000 kg·m. A figure with more decimals than those lower limits (one for a tolerance) is
   refused, not rounded.
 - A blade of the wrong type can be put on a rotor, which then doesn't pass.
-- A new blade can't be entered in a position that's filled, either now or in the plan.
+- A new blade can't be entered on a turbine that doesn't exist, or in a position that's filled,
+  either now or in the plan.
 - A turbine can't be deleted while it has blades, either now or in the plan.
 - A blade's move can't be marked as done while another blade still hangs in its position.
 - Spares can be ranked for a filled position too. Choosing one sends the old blade to the yard.
