@@ -81,3 +81,21 @@ test "of two planners who move a blade at once, one is saved and the other is to
     expect loser.terminal_output().contains("NOT SAVED")
   })
 }
+
+test "a planner is told if something overwrites work that was already saved" with scenarios {
+  scenarios.run(main.main, autostart: false, () => {
+    stale = storage.encode(full_farm(1))
+    write_file("farm.json", stale)
+    planner = start()
+    planner.type_text("y")
+    pause()
+    expect saved_places()[0] == :yard
+
+    write_file("farm.json", stale)
+    for _ in 0..3 { pause() }
+    expect planner.terminal_output().contains("NOT SAVED")
+    planner.type_text("q")
+    expect planner.wait_for_exit(5s) == 1 and read_file("farm.json") == stale
+    expect planner.terminal_output().contains(`"planned": "yard"`)
+  })
+}
