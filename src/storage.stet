@@ -5,7 +5,13 @@ import ./board { Board }
 
 // What the file held when this program last read or wrote it. A write that fails may still have
 // reached the file, so its bytes are kept in `unconfirmed`, to tell them from someone else's.
-pub type Saved { farm: Frozen<Board>?, snapshot: Snapshot, unconfirmed: List<u8>? = none }
+pub type Saved {
+  farm: Frozen<Board>?,
+  snapshot: Snapshot,
+  unconfirmed: List<u8>? = none,
+  has_written: Bool = false,
+}
+  claim if @has_written and @farm is some(kept) { @snapshot.bytes == encode(kept.value).bytes }
 
 // A file that's missing is an empty board. One that breaks the board's rules is refused.
 pub fn load(path: Path) -> (Board, Saved) {
@@ -33,13 +39,18 @@ pub fn Saved.update(edit self, path: Path, farm: Board) {
         or (seen.bytes is not none and seen.bytes == old @unconfirmed))
   }
 
-  // **No silent failure.** It only succeeds if it wrote the board, or the file had it already.
+  // **No silent failure.** It only succeeds if it wrote the board, or has just read it from the
+  // file, or the board is as it was opened, so that there's no work to lose.
   claim if succeeds {
     @holds(farm)
       and (Snapshot.replace_if_unchanged returned _
-        or (old @farm is some(kept) and kept.value == farm))
+        or (any file_changes.snapshot(from) returned found {
+          from == path and found.bytes == encode(farm).bytes
+        })
+        or (not old @has_written and old @farm is some(kept) and kept.value == farm))
   }
 
+  claim @has_written == (old @has_written or Snapshot.replace_if_unchanged returned _)
   claim if fails { not @holds(farm) }
 
   if @unconfirmed is not none {
@@ -52,5 +63,5 @@ pub fn Saved.update(edit self, path: Path, farm: Board) {
   bytes = encode(farm).into_bytes()
   @unconfirmed = bytes
   @snapshot.replace_if_unchanged(path, bytes)
-  self = Saved { farm: Frozen.of(farm), snapshot: Snapshot { bytes } }
+  self = Saved { farm: Frozen.of(farm), snapshot: Snapshot { bytes }, has_written: true }
 }

@@ -56,3 +56,40 @@ test "saving recovers once the disk does, whichever earlier saves reached it" {
   saved.update(path, last)
   expect load(path).0 == last
 }
+
+type Turbines = Int where 0 <= it <= 2
+type Event = save(Turbines) | overwritten(Turbines) | deleted
+type Events = List<Event> where it.size <= 12
+
+fn on_disk() -> List<u8>? { file_changes.snapshot(path).bytes }
+
+test "whatever happens to the file, a save succeeds only if it has the planner's work" (
+  events: Events,
+) {
+  var saved = opened(), own: List<u8>? = none
+  for event in events {
+    match event {
+      :overwritten(count) => io.save(path, encode(full_farm(count)))
+      :deleted => io.remove(path)
+      :save(count) => {
+        (farm, before) = (full_farm(count), on_disk())
+        saved.update(path, farm) catch e {
+          expect e.reason is :changed and before != own and on_disk() == before
+          continue
+        }
+
+        has_no_work = count == 0 and own is none and on_disk() == before
+        if has_no_work { continue }
+        own = on_disk()
+        expect own == encode(farm).bytes
+      }
+    }
+  }
+}
+
+test "someone who only looks at a board isn't warned when another planner saves it" {
+  var reader = opened(), writer = opened()
+  writer.update(path, full_farm(1))
+  reader.update(path, Board.new())
+  expect load(path).0 == full_farm(1)
+}
