@@ -44,4 +44,7 @@
 - Undo goes back to the start of the session, and isn't saved.
 - A file that's damaged or breaks a rule is refused, and left as it is.
 - If a save fails, or someone else has changed the file, the screen says NOT SAVED and the program
-  keeps trying. If the board is still unsaved at the end, it's printed, and the exit code is 1.
+  keeps trying. If the board is still unsaved at the end, it's printed, and the exit code is 1,
+  or the signal's if one stopped the program.
+- That includes a file that's replaced or deleted after the planner's last save, which is checked
+  every 2 seconds and at the end. Someone who has changed nothing isn't warned.

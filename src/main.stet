@@ -31,6 +31,9 @@ const time_to_stop = 5s
 
 const save_interval = 250ms
 
+// How often a board that's saved is checked to be still in its file.
+const check_interval = 2s
+
 // `save_problem` says why the last save failed.
 type State { screen: Screen, saved: Saved, save_problem: Text = "" }
 
@@ -38,8 +41,8 @@ fn State.save(edit self, path: Path) { @saved.update(path, @screen.app.survey.fa
 
 // A save that fails is tried again, and the screen says so until one succeeds.
 fn autosave(edit state: State, path: Path) {
-  if state.saved.holds(state.screen.app.survey.farm) { return }
-  if ui.every("save", save_interval) {
+  is_saved = state.saved.holds(state.screen.app.survey.farm)
+  if ui.every("save", if is_saved { check_interval } else { save_interval }) {
     state.save_problem = ""
     state.save(path) catch e { state.save_problem = "NOT SAVED: {e.unquoted()}" }
   }

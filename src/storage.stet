@@ -53,10 +53,16 @@ pub fn Saved.update(edit self, path: Path, farm: Board) {
   claim @has_written == (old @has_written or Snapshot.replace_if_unchanged returned _)
   claim if fails { not @holds(farm) }
 
-  if @unconfirmed is not none {
+  // A write that failed may have reached the file, and one that succeeded may have been overwritten
+  // since. So nothing counts as saved until the file has been read again.
+  if @has_written or @unconfirmed is not none {
+    kept = @farm.take()
     current = file_changes.snapshot(path)
-    if current.bytes == @unconfirmed { (@farm, @snapshot) = (none, current) }
-    @unconfirmed = none
+    if @unconfirmed.take() is some(tried) and current.bytes == tried {
+      @snapshot = current
+    } else if current.bytes == @snapshot.bytes or not @has_written {
+      @farm = kept
+    }
   }
 
   if @holds(farm) { return }
