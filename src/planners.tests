@@ -1,6 +1,7 @@
 // These tests run whole programs on a simulated machine, to kill them and to run two at once.
 import json
 import tasks
+import extra/tui
 import server/scenarios { HostProcess, main_host, read_file, start_command, write_file }
 import ./board { Board, Place }
 import ./farms { full_farm }
@@ -97,5 +98,23 @@ test "a planner is told if something overwrites work that was already saved" wit
     planner.type_text("q")
     expect planner.wait_for_exit(5s) == 1 and read_file("farm.json") == stale
     expect planner.terminal_output().contains(`"planned": "yard"`)
+  })
+}
+
+// What a terminal of this size shows now, and not all that was ever drawn on it.
+fn screen_of(planner: HostProcess, columns: Size = 80, rows: Size = 24) -> Text {
+  var terminal = tui.Pane.new(columns, rows, 0)
+  _ = terminal.push(planner.terminal_output())
+  terminal.frame(0).text()
+}
+
+test "the lift list doesn't hide that the board isn't saved" with scenarios {
+  scenarios.run(main.main, autostart: false, () => {
+    write_file("farm.json", storage.encode(full_farm(1)))
+    main_host().edit_disk((edit disk) => disk.free_bytes = 0)
+    planner = start()
+    planner.type_text("yl")
+    pause()
+    expect screen_of(planner).contains("Remove 1A") and screen_of(planner).contains("NOT SAVED")
   })
 }
