@@ -118,3 +118,22 @@ test "the lift list doesn't hide that the board isn't saved" with scenarios {
     expect screen_of(planner).contains("Remove 1A") and screen_of(planner).contains("NOT SAVED")
   })
 }
+
+test "NOT SAVED is in sight on every screen until a save succeeds" with scenarios {
+  keys = each("", "\r", "l", "?", "t", "E", "\tb", "\te")
+  (columns, rows): (Size, Size) = each((80, 24), (60, 10))
+  scenarios.run(main.main, autostart: false, () => {
+    write_file("farm.json", storage.encode(full_farm(1)))
+    main_host().edit_disk((edit disk) => disk.free_bytes = 0)
+    planner = start()
+    planner.resize(columns, rows)
+    planner.type_text("y" + keys)
+    pause()
+    expect screen_of(planner, columns, rows).contains("NOT SAVED")
+
+    main_host().edit_disk((edit disk) => disk.free_bytes = 1_000_000)
+    pause()
+    expect not screen_of(planner, columns, rows).contains("NOT SAVED")
+    expect saved_places()[0] == :yard
+  })
+}
