@@ -47,7 +47,11 @@ fn autosave(edit state: State, path: Path) {
     state.save(path) catch e { state.save_problem = "NOT SAVED: {e.unquoted()}" }
   }
 
-  if not state.save_problem.is_empty() { ui.text(state.save_problem, style: styles.warning) }
+  if state.save_problem.is_empty() { return }
+
+  // The warning floats over a blank row, so that no dialog or short screen can hide it.
+  ui.label("")
+  ui.overlay(:bottom_left, width: :fill, () => ui.text(state.save_problem, style: styles.warning))
 }
 
 // Takes over the terminal, runs the view until it ends, and then puts the terminal back.
