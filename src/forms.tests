@@ -60,3 +60,9 @@ test "a new mass or tolerance changes the verdict" {
   expect desk.shows("EAST 2A 2B 2C 60.0 60.0 passes")
   expect find(desk.farm(), "2A").now == slot("EAST", :a)
 }
+
+test "6.500 kg isn't taken for six and a half" {
+  var desk = Desk.new(full_farm(1))
+  desk.press("\tbs1\r\r6.500\r10\r")
+  expect desk.shows("to one decimal at most") and desk.farm() == full_farm(1)
+}
