@@ -48,3 +48,11 @@ test "a measurement is never rounded, or accepted outside its range" {
   expect read_balance_point(each("0", "11.2555", "1000.001")) is none
   expect read_tolerance("0") == 0 and read_tolerance("-0.1") is none
 }
+
+test "a figure is read only if it has no more decimals than its unit, counting zeros" {
+  decimals = each(0..6)
+  typed = "6.{each("000000", "500000", "250000", "125000", "999999").first_bytes(decimals)}"
+  expect (read_mass(typed) is not none) == (decimals <= 1)
+  expect (read_tolerance(typed) is not none) == (decimals <= 1)
+  expect (read_balance_point(typed) is not none) == (decimals <= 3)
+}
