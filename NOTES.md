@@ -27,7 +27,7 @@
   turbine names.
 - A mass is 0.1 to 1,000,000 kg, a balance point 0.001 to 1,000 m, and a tolerance 0 to
   1,000,000,000 kg·m. A figure with more decimals than those lower limits (one for a tolerance) is
-  refused, not rounded.
+  refused, not rounded. In a form, that goes for zeros too, as in a mass of 6.500.
 - A blade of the wrong type can be put on a rotor, which then doesn't pass.
 - A new blade can't be entered on a turbine that doesn't exist, or in a position that's filled,
   either now or in the plan.

@@ -26,14 +26,22 @@ fn tidy(typed: Str) -> Text { unicode.upper(unicode.trim(typed)) }
 
 pub fn read_name(typed: Str) -> Name? { Name.of(tidy(typed)) }
 
-pub fn read_mass(typed: Str) -> Mass? { Mass.of(try Kilograms.read(typed.trim())) }
+const digits = ascii_set("0123456789")
+
+// Even zeros count as decimals, since whoever types a mass of 6.500 may mean 6,500 kg.
+fn read_figure<D: Decimal>(typed: Str) -> D? {
+  if typed.cut('.').1 is some(fraction) and fraction.skip(0, digits) > D.places { return none }
+  D.read(typed.trim())
+}
+
+pub fn read_mass(typed: Str) -> Mass? { Mass.of(try read_figure<Kilograms>(typed)) }
 
 pub fn read_balance_point(typed: Str) -> BalancePoint? {
-  BalancePoint.of(try Metres.read(typed.trim()))
+  BalancePoint.of(try read_figure<Metres>(typed))
 }
 
 pub fn read_tolerance(typed: Str) -> Tolerance? {
-  Tolerance.of(try KilogramMetres.read(typed.trim()))
+  Tolerance.of(try read_figure<KilogramMetres>(typed))
 }
 
 test "a name is trimmed and put in capitals, and can't be blank or hold a control character" {
