@@ -71,3 +71,10 @@ test "--lifts prints the list with no terminal, and doesn't take a missing file 
   Fs.files["farm.json"] = storage.encode(full_farm(2)).into_bytes()
   expect main() == 0 and Stdout.out == "0 lifts in 0 visits\n"
 }
+
+test "Alt-D in a form deletes a word, and not the blade" {
+  start_with_a_farm()
+  Stdin.after(1s, "e\x01\x1bd" + "99\r\r\r\r\x03")
+  _ = main()
+  expect storage.load("farm.json").0.blades[0].serial == "99"
+}
