@@ -78,3 +78,15 @@ test "Alt-D in a form deletes a word, and not the blade" {
   _ = main()
   expect storage.load("farm.json").0.blades[0].serial == "99"
 }
+
+test "no letter that's pressed with Alt changes the board or closes a form" {
+  start_with_a_farm()
+  with_alt = "\x1b{each("bdefmqrtuyDEMUX".char_list())}"
+  Stdin.after(1s, "y\t{with_alt}bs1{with_alt}\r\r6000\r10\r\x03")
+  _ = main()
+
+  var expected = full_farm(2)
+  expected.move(0, :yard)
+  expected.add_blade(farms.blade("S1", 6000, :yard))
+  expect storage.load("farm.json").0 == expected
+}
