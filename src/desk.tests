@@ -23,6 +23,7 @@ pub fn Desk.frame(edit self) -> Frame {
   @session.render((edit provider) => with ui.View = edit provider { view.show(edit @screen) })
 }
 
+// An Esc among the keys is a key of its own, as if a pause followed it.
 pub fn Desk.press(edit self, keys: Str) {
   @session.send_keys(keys, uses_alt: false)
   _ = @frame()

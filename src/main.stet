@@ -56,8 +56,7 @@ fn autosave(edit state: State, path: Path) {
 
 // Takes over the terminal, runs the view until it ends, and then puts the terminal back.
 fn run_on_screen(edit state: State, path: Path) -> ui.Ending {
-  // Nothing uses Alt, so a key that quickly follows Esc is a key of its own.
-  options = ui.Options { theme: view.theme, uses_mouse: false, uses_alt: false }
+  options = ui.Options { theme: view.theme, uses_mouse: false }
   (ending, received) = terminal.full_screen(time_to_stop, screen => with ScreenIo = screen.io() {
     ui.run(edit state, options, (edit draft, edit provider) => with ui.View = edit provider {
       view.show(edit draft.screen)
