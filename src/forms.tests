@@ -66,3 +66,12 @@ test "6.500 kg isn't taken for six and a half" {
   desk.press("\tbs1\r\r6.500\r10\r")
   expect desk.shows("to one decimal at most") and desk.farm() == full_farm(1)
 }
+
+test "a repaired blade that's weighed again is the one that y then sends to the yard" {
+  var farm = full_farm(1)
+  farm.add_blade(farms.blade("R1", 6000, :shop))
+  farm.add_blade(farms.blade("R2", 6010, :shop))
+  var desk = Desk.new(farm)
+  desk.press("\t\te\r\r" + clear + "6020\r\r" + "y")
+  expect find(desk.farm(), "R1").planned == :yard and find(desk.farm(), "R2").planned == :shop
+}
