@@ -216,6 +216,26 @@ test "whatever is done, the screen shows each blade once, with true verdicts and
   }
 }
 
+fn blade_in_stock(desk: Desk) -> Blade? {
+  if desk.screen.app.cursor.pane is :rotors { return none }
+  desk.farm().blades[try desk.screen.app.blade_here()]
+}
+
+test "the cursor keeps to a blade for as long as that stays in the yard or the shop" (jobs: Jobs) {
+  var desk = Desk.new(mixed_farm([]))
+  desk.press("y\t")
+  for job in jobs {
+    before = blade_in_stock(desk)
+    desk.press(job.keys + escape)
+    if job is :go_up | :go_down | :next_pane | :carry_down | :carry_to_next_pane { continue }
+    pointed = before else continue
+    if desk.farm().blades
+        .any(each => each.serial == pointed.serial and each.planned == pointed.planned) {
+      expect blade_in_stock(desk)?.serial == pointed.serial
+    }
+  }
+}
+
 test "every screen can be drawn at any size" (columns: u8, rows: u8) {
   var desk = Desk.new(mixed_farm([]), (Int(columns), Int(rows)))
   for keys in ["", "\r", "e", "l", "?"] { desk.press(escape + keys) }
