@@ -94,15 +94,28 @@ pub fn App.change(edit self, done: Str, apply: fn(edit Board) fails Refusal) {
 
 fn App.switch_to(edit self, take next: Frozen<Survey>, done: Str) {
   @notice = Notice { text: done, effect: wording.effect(@survey.value, next.value) }
+  @cursor.turbine = nearest_row(@cursor.turbine, next.rotors.size)
+  @cursor.yard_row =
+    follow_blade(@cursor.yard_row, @survey.farm, @survey.yard, next.farm, next.yard)
+  @cursor.shop_row =
+    follow_blade(@cursor.shop_row, @survey.farm, @survey.shop, next.farm, next.shop)
   @survey = next
   @held = none
-
-  // Otherwise the lists would pull the cursor back in, and that move would clear the notice.
-  @cursor.turbine = nearest_row(@cursor.turbine, @survey.rotors.size)
-  @cursor.yard_row = nearest_row(@cursor.yard_row, @survey.yard.size)
-  @cursor.shop_row = nearest_row(@cursor.shop_row, @survey.shop.size)
 }
 
+// A change can reorder the yard or the shop. This returns the new row of the blade that was in
+// `row`, so that the next key still acts on it.
+fn follow_blade(row: Size, before: Board, listed: [Size], after: Board, relisted: [Size]) -> Size {
+  fallback = nearest_row(row, relisted.size)
+  pointed = listed.get(row) else return fallback
+
+  // One change may renumber the blades or correct a serial, but not both.
+  if before.blades.size == after.blades.size { return relisted.find(pointed) else fallback }
+  serial = before.blades[pointed].serial
+  relisted.find_where(index => after.blades[index].serial == serial) else fallback
+}
+
+// A list would pull a cursor that's past its end back in, and that move would clear the notice.
 fn nearest_row(row: Size, count: Size) -> Size {
   if count == 0 { 0 } else { min(row, count - 1) }
 }
