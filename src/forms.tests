@@ -75,3 +75,9 @@ test "a repaired blade that's weighed again is the one that y then sends to the 
   desk.press("\t\te\r\r" + clear + "6020\r\r" + "y")
   expect find(desk.farm(), "R1").planned == :yard and find(desk.farm(), "R2").planned == :shop
 }
+
+test "a blade can't be entered twice by pasting its serial with an invisible character" {
+  var desk = Desk.new(full_farm(1))
+  desk.press("\tb1A\u{200b}\r\r6000\r10\r")
+  expect desk.shows("There's already a blade 1A.") and desk.farm() == full_farm(1)
+}
