@@ -1,5 +1,6 @@
+import ./balance
 import ./board { Board }
-import ./desk { Desk, down, escape }
+import ./desk { Desk, down, escape, left }
 import ./farms { find, full_farm, slot }
 
 const clear = "\x15"
@@ -80,4 +81,46 @@ test "a blade can't be entered twice by pasting its serial with an invisible cha
   var desk = Desk.new(full_farm(1))
   desk.press("\tb1A\u{200b}\r\r6000\r10\r")
   expect desk.shows("There's already a blade 1A.") and desk.farm() == full_farm(1)
+}
+
+const spellings: List<Text> = [
+  "Å 1",
+  " å 1 ",
+  "a\u{30a} 1",
+  "\u{212b} 1",
+  "Å\u{a0}1",
+  "Å  1",
+  "\u{feff}Å 1",
+  "Å\u{ad} 1 \u{200b}",
+]
+
+test "names that look the same are the same turbine, type or blade" {
+  (first, second) = (each(spellings[0], spellings[2], spellings[6]), each(spellings))
+  var desk = Desk.new(Board.new())
+  desk.press("t{first}\r{first}\r50\r" + "t{second}\r\r\r")
+  expect desk.shows("There's already a turbine")
+
+  desk.press(escape + "\tb{first}\r{second}\r6000\r10\r" + "b{second}\r\r6000\r10\r")
+  expect desk.shows("There's already a blade")
+  expect balance.suits(desk.farm().blades[0], desk.farm().turbines[0])
+
+  desk.press(escape + "tt2\r{clear}{second}\r\r" + "E{clear}{second}\r\r\r")
+  expect desk.shows("There's already a turbine")
+  expect balance.suits(desk.farm().blades[0], desk.farm().turbines[1])
+
+  desk.press(escape + "bs2\r\r6000\r10\r" + left + "e{clear}{second}\r\r\r\r")
+  expect desk.shows("There's already a blade")
+}
+
+test "a name that can't be seen is blank" {
+  var desk = Desk.new(full_farm(1))
+  desk.press("t\u{200b} \u{feff}\r\r\r")
+  expect desk.shows("Enter the turbine's name.")
+}
+
+test "the spelling of a serial or a turbine's name can be corrected" {
+  var desk = Desk.new(Board.new())
+  desk.press("tt  1\rlm37\r50\r" + "bs  1\r\r6000\r10\r" + left)
+  desk.press("E{clear}t 1\r\r\r" + "e{clear}s 1\r\r\r\r")
+  expect find(desk.farm(), "S 1").now == slot("T 1", :a)
 }
