@@ -25,6 +25,8 @@
 ## Other rules
 - Serials, types and turbine names are trimmed and put in capitals. Serials are unique, and so are
   turbine names.
+- In a form, two names are the same if they differ only in the kind or width of a space, in
+  invisible characters or in how an accent is encoded. A file's names are compared exactly.
 - A mass is 0.1 to 1,000,000 kg, a balance point 0.001 to 1,000 m, and a tolerance 0 to
   1,000,000,000 kg·m. A figure with more decimals than those lower limits (one for a tolerance) is
   refused, not rounded. In a form, that goes for zeros too, as in a mass of 6.500.

@@ -3,7 +3,7 @@ import extra/term_ui as ui
 import ./app { App }
 import ./board { Blade, Place, Refusal, Turbine }
 import ./styles
-import ./units
+import ./units { Name }
 import ./wording
 
 table Field     | title: Str          | advice: Str {
@@ -127,32 +127,44 @@ fn Form.submit(edit self, edit state: App) -> Bool {
 }
 
 fn Form.apply(self, edit state: App) {
+  before = copy state.survey.farm
+  var serials = before.blades.map(each => copy each.serial)
+  var names = before.turbines.map(each => copy each.name)
+  types = before.turbines.map(each => copy each.blade_type)
+    + before.blades.map(each => copy each.blade_type)
   match @subject {
-    :new_blade(place) => state.add_blade(@read_blade(place, place))
+    :new_blade(place) => state.add_blade(@read_blade(serials, types, place, place))
     :blade(index) => {
-      before = state.survey.farm.blades[index]
-      revised = @read_blade(before.now, before.planned)
+      serials.remove(index)
+      revised = @read_blade(serials, types, before.blades[index].now, before.blades[index].planned)
       state.change("Changed {revised.serial}.", (edit farm) => farm.revise_blade(index, revised))
     }
-    :new_turbine => state.add_turbine(@read_turbine())
+    :new_turbine => state.add_turbine(@read_turbine(names, types))
     :turbine(index) => {
-      revised = @read_turbine()
+      names.remove(index)
+      revised = @read_turbine(names, types)
       state.change("Changed {revised.name}.", (edit farm) => farm.revise_turbine(index, revised))
     }
   }
 }
 
-fn Form.read_blade(self, now: Place, planned: Place) -> Blade {
-  serial = units.read_name(@typed[:serial]) else fail Field.serial
-  blade_type = units.read_name(@typed[:blade_type]) else fail Field.blade_type
+fn Form.read_blade(
+  self,
+  other_serials: [Name],
+  types: [Name],
+  now: Place,
+  planned: Place,
+) -> Blade {
+  serial = units.read_name(@typed[:serial], other_serials) else fail Field.serial
+  blade_type = units.read_name(@typed[:blade_type], types) else fail Field.blade_type
   mass = units.read_mass(@typed[:mass]) else fail Field.mass
   balance_point = units.read_balance_point(@typed[:balance_point]) else fail Field.balance_point
   Blade { serial, blade_type, mass, balance_point, now, planned }
 }
 
-fn Form.read_turbine(self) -> Turbine {
-  name = units.read_name(@typed[:turbine_name]) else fail Field.turbine_name
-  blade_type = units.read_name(@typed[:blade_type]) else fail Field.blade_type
+fn Form.read_turbine(self, other_names: [Name], types: [Name]) -> Turbine {
+  name = units.read_name(@typed[:turbine_name], other_names) else fail Field.turbine_name
+  blade_type = units.read_name(@typed[:blade_type], types) else fail Field.blade_type
   tolerance = units.read_tolerance(@typed[:tolerance]) else fail Field.tolerance
   Turbine { name, blade_type, tolerance }
 }

@@ -24,7 +24,20 @@ fn is_name(text: Str) -> Bool {
 
 fn tidy(typed: Str) -> Text { unicode.upper(unicode.trim(typed)) }
 
-pub fn read_name(typed: Str) -> Name? { Name.of(tidy(typed)) }
+// Names that look the same have the same key.
+fn appearance(name: Str) -> Text {
+  visible = unicode.split_where(name, c => unicode.is_default_ignorable(c)).join("")
+  unicode.name_key(unicode.words(visible).join(" "))
+}
+
+// The board compares names byte by byte, so one that looks like a known name takes its spelling.
+pub fn read_name(typed: Str, known: [Name]) -> Name? {
+  name = try Name.of(tidy(typed))
+  if known.has(name) { return name }
+  key = appearance(name)
+  if key.is_empty() { return none }
+  known.first_where(other => appearance(other) == key) else name
+}
 
 const digits = ascii_set("0123456789")
 
@@ -45,8 +58,8 @@ pub fn read_tolerance(typed: Str) -> Tolerance? {
 }
 
 test "a name is trimmed and put in capitals, and can't be blank or hold a control character" {
-  expect read_name(" lm 37ø ") == "LM 37Ø"
-  expect read_name(each("", "  ", "a\x1bb")) is none
+  expect read_name(" lm 37ø ", []) == "LM 37Ø"
+  expect read_name(each("", "  ", "a\x1bb"), []) is none
 }
 
 test "a measurement is never rounded, or accepted outside its range" {
