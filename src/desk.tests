@@ -1,4 +1,5 @@
 // Runs the view with no terminal, for the tests of each screen.
+import unicode
 import extra/term_ui as ui
 import extra/tui { Frame }
 import ./app { App }
@@ -32,6 +33,13 @@ pub fn Desk.press(edit self, keys: Str) {
 // Whether a row of the screen has this text, ignoring the padding between words.
 pub fn Desk.shows(edit self, text: Str) -> Bool {
   @frame().text().lines().any(line => line.words().list().join(" ").contains(text))
+}
+
+// Whether the screen has all of this sentence, over however many rows.
+pub fn Desk.reads(edit self, sentence: Str) -> Bool {
+  screen = @frame().text()
+  unboxed = unicode.split_where(screen, c => c is '─'..='╿').join(" ")
+  unboxed.words().list().join(" ").contains(sentence)
 }
 
 pub fn Desk.highlighted(edit self) -> Text { ui.highlighted_text(@frame()).trim() }

@@ -41,6 +41,18 @@ test "a held blade's effect and crane work are shown before it's put down" {
   expect desk.shows("B0: LM37, 6000.0 kg × 10.000 m = 60000.0 kg·m, from T1 A.")
 }
 
+test "a long name doesn't hide that a swap would put the other rotor over its limit" {
+  var farm = mixed_farm([])
+  for row in 0..3 {
+    farm.revise_turbine(row, farms.turbine("NORTH RIDGE WTG-0{row + 1}"))
+  }
+
+  var desk = Desk.new(farm)
+  desk.press(" " + down + right)
+  expect desk.reads("NORTH RIDGE WTG-01 19.0 passes")
+  expect desk.reads("NORTH RIDGE WTG-02 69.8 over limit")
+}
+
 test "Esc lets go of a blade, and so does putting it back" {
   var desk = Desk.new(full_farm(2))
   desk.press(each(" " + down + escape, "  ") + "u")
