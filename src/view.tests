@@ -53,6 +53,32 @@ test "a long name doesn't hide that a swap would put the other rotor over its li
   expect desk.reads("NORTH RIDGE WTG-02 69.8 over limit")
 }
 
+test "each sentence about blades and turbines is shown whole, with long names too" {
+  prefix = "X".repeat(8 * each(0..=5))
+  var farm = mixed_farm([])
+  move(edit farm, "B7", :shop)
+  for row in 0..3 {
+    farm.revise_turbine(row, farms.turbine("{prefix}T{row + 1}"))
+  }
+
+  for index in 0..12 {
+    farm.revise_blade(index, Blade { ..farm.blades[index], serial: "{prefix}B{index}" })
+  }
+
+  var desk = Desk.new(farm)
+  for (keys, sentence) in [
+    (" " + down + right, "Space would move #B0 to #T2 B, and #B4 to #T1 A."),
+    ("", "+4 lifts, +3 visits · #T1 19.0 passes · #T2 69.8 over limit"),
+    (" ", "#B0: LM37, 6000.0 kg × 10.000 m = 60000.0 kg·m, from #T1 A."),
+    ("", "#T2 takes LM37 blades, within 50.0 kg·m."),
+    (down + "\r", "#B8: LM37, 6004.8 kg × 10.000 m = 60048.0 kg·m."),
+    ("", "That imbalance is with #B9 fitted too."),
+  ] {
+    desk.press(keys)
+    expect desk.reads(sentence.replace("#", prefix))
+  }
+}
+
 test "Esc lets go of a blade, and so does putting it back" {
   var desk = Desk.new(full_farm(2))
   desk.press(each(" " + down + escape, "  ") + "u")
