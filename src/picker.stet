@@ -59,8 +59,8 @@ pub fn Picker.show(edit self, edit state: App) -> Bool {
 
     chosen = copy @ranked[@selected]
     ui.separator()
-    ui.label(wording.blade(state.survey.farm.blades[chosen.blade]))
-    ui.label(assumption(state, chosen))
+    ui.text(wording.blade(state.survey.farm.blades[chosen.blade]))
+    ui.text(assumption(state, chosen))
     ui.label("Enter choose   Esc cancel", style: styles.muted)
     if ui.is_pressed(:escape) { is_closed = true }
     if ui.is_pressed(:enter) {

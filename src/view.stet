@@ -155,20 +155,25 @@ fn blade_cell(state: App, index: Size?, is_here: Bool) {
 
 fn details(state: App) {
   farm = state.survey.farm
-  ui.column(height: :fixed(2), padding: (1, 0), () => {
+  turbine = state.turbine_here().map(index => wording.turbine(farm.turbines[index]))
+  blade = state.blade_here().map(index => wording.blade(farm.blades[index]))
+  ui.column(padding: (1, 0), () => {
     if farm.turbines.is_empty() {
-      ui.label("Press t to add a turbine, and then b to enter its blades.")
+      ui.text("Press t to add a turbine, and then b to enter its blades.")
+    } else {
+      ui.text(turbine else "")
     }
 
-    if state.turbine_here() is some(index) { ui.label(wording.turbine(farm.turbines[index])) }
-    if state.blade_here() is some(index) { ui.label(wording.blade(farm.blades[index])) }
+    ui.text(blade else "")
   })
 }
 
 fn notice(shown: Notice) {
-  ui.column(height: :fixed(2), padding: (1, 0), () => {
-    ui.label(shown.text, style: if shown.is_warning { styles.warning } else { styles.strong })
-    ui.label(shown.effect, style: styles.strong)
+  ui.column(padding: (1, 0), () => {
+    ui.text(shown.text, style: if shown.is_warning { styles.warning } else { styles.strong })
+
+    // Discarding a plan can change every rotor.
+    ui.column(height: :at_most(3), () => ui.text(shown.effect, style: styles.strong))
   })
 }
 

@@ -140,6 +140,14 @@ test "X discards the plan, and u brings it back" {
   expect find(desk.farm(), "1A").planned == :yard
 }
 
+test "the effect of discarding a large plan leaves room for the board" {
+  var farm = full_farm(99)
+  for row in 0..99 { farm.move(3 * row, :yard) }
+  var desk = Desk.new(farm)
+  desk.press("X")
+  expect desk.shows("-99 lifts, -99 visits") and desk.shows("T5 5A 5B 5C") and desk.shows("q quit")
+}
+
 test "a turbine can be deleted once its blades are gone" {
   var desk = Desk.new(full_farm(2))
   desk.press(down + "D")
