@@ -60,6 +60,12 @@ test "a spare isn't its own partner" {
     == [Spare { blade: 3, rotor: balance.incomplete, partners: [] }]
 }
 
+test "the blade that a spare replaces can fill another gap" {
+  expect serials(farm_with([:c], [6002, 5900, 5900])) == ["S0", "S1", "S2"]
+  expect rank(farm_with([:c], [6002]), turbine("T1"), :a)
+    == [Spare { blade: 3, rotor: Rotor { verdict: :passes, imbalance: 20 }, partners: [0] }]
+}
+
 // The least imbalance that any way of filling T1's remaining gaps from the yard leaves.
 fn best_completion(farm: Board) -> Int {
   gap = Position.all.first_where(position => farm.find_planned(slot("T1", position)) is none)
