@@ -17,8 +17,18 @@ spec fn stays(blade: Blade, turbine: Turbine, position: Position) -> Bool {
   blade.planned is :rotor(slot) and slot.turbine == turbine.name and slot.position != position
 }
 
+// Whether this blade could fill another gap. The one in this position could, since choosing a spare
+// sends it to the yard.
+spec fn is_free(blade: Blade, turbine: Turbine, position: Position) -> Bool {
+  is_spare(blade, turbine)
+    or (blade.blade_type == turbine.blade_type
+      and blade.planned is :rotor(slot)
+      and slot.turbine == turbine.name
+      and slot.position == position)
+}
+
 // Whether `second` and `third` could complete the rotor once `first` is in this position. They
-// include every blade that stays, and are otherwise spares.
+// include every blade that stays, and are otherwise free.
 spec fn is_full_set(
   blades: [Blade],
   turbine: Turbine,
@@ -29,14 +39,14 @@ spec fn is_full_set(
 ) -> Bool {
   first != second and first != third and second != third and every index, blade in blades {
     if index == second or index == third {
-      stays(blade, turbine, position) or is_spare(blade, turbine)
+      stays(blade, turbine, position) or is_free(blade, turbine, position)
     } else {
       not stays(blade, turbine, position)
     }
   }
 }
 
-// Its imbalance and verdict are those of a full set, whose other spares are its partners.
+// Its imbalance and verdict are those of a full set, whose other free blades are its partners.
 spec fn has_true_figures(
   spare: Spare,
   blades: [Blade],
@@ -50,9 +60,10 @@ spec fn has_true_figures(
     any third, c in blades {
       is_full_set(blades, turbine, position, spare.blade, second, third)
         and balance.describes(spare.rotor, turbine, a, b, c)
-        and spare.partners.size == Int(is_spare(b, turbine)) + Int(is_spare(c, turbine))
-        and (not is_spare(b, turbine) or spare.partners.has(second))
-        and (not is_spare(c, turbine) or spare.partners.has(third))
+        and spare.partners.size
+          == Int(is_free(b, turbine, position)) + Int(is_free(c, turbine, position))
+        and (not is_free(b, turbine, position) or spare.partners.has(second))
+        and (not is_free(c, turbine, position) or spare.partners.has(third))
     }
   }
 }

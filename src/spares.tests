@@ -85,12 +85,14 @@ type Offsets = List<u8> where it.size <= 9
 
 test "each spare's figure is the best that it can reach" (
   offsets: Offsets,
+  is_a_empty: Bool,
   is_b_empty: Bool,
   is_c_empty: Bool,
 ) {
-  var gaps: List<Position> = [:a]
+  var gaps = List<Position>()
   if is_b_empty { gaps.push(:b) }
   if is_c_empty { gaps.push(:c) }
+  if is_a_empty { gaps.push(:a) }
   farm = farm_with(gaps, offsets.map(offset => Mass.units(59_950 + Int(offset))))
 
   ranked = rank(farm, turbine("T1"), :a)
@@ -99,7 +101,7 @@ test "each spare's figure is the best that it can reach" (
     var trial = copy farm
     trial.move(spare.blade, slot("T1", :a))
     expect shortfall(spare.rotor) == best_completion(trial)
-    for at, partner in spare.partners { trial.move(partner, slot("T1", gaps[at + 1])) }
+    for at, partner in spare.partners { trial.move(partner, slot("T1", gaps[at])) }
     expect balance.judge(trial, turbine("T1")) == spare.rotor
   }
 }
