@@ -36,8 +36,8 @@
 - A turbine can't be deleted while it has blades, either now or in the plan.
 - A blade's move can't be marked as done while another blade still hangs in its position.
 - Spares can be ranked for a filled position too. Choosing one sends the old blade to the yard.
-- If a rotor has other gaps, each spare is ranked with the best other spares for those. Its extra
-  crane work counts only itself.
+- If a rotor has other gaps, each spare is ranked with the best other spares for those, which
+  include the blade that it would replace. Its extra crane work counts only itself.
 - Spares are compared by the figure that's shown, so those within the same 0.1 kg·m tie. Of those,
   the one that already hangs there is first, and then those on the ground.
 - A lift is one removal or one fitting, so moving a blade between positions takes two. A move

@@ -159,9 +159,11 @@ pub fn rank(farm: Board, turbine: Turbine, position: Position) -> List<Spare> {
   }
 
   mounted = staying_blades(farm, turbine, position)
-  pool = spare_blades(farm.blades, turbine).sorted_by(index => static_moment(farm.blades[index]))
+  pool = free_blades(farm.blades, turbine, position)
+    .sorted_by(index => static_moment(farm.blades[index]))
   matcher = Matcher { blades: farm.blades, turbine, position, mounted, pool }
-  spares = pool.map(blade => matcher.best_set(blade))
+  offered = pool.filter(index => farm.blades[index].planned is :yard)
+  spares = offered.map(blade => matcher.best_set(blade))
   spares.sorted_by(spare => {
     (shortfall(spare.rotor), effort(farm.blades[spare.blade], turbine.place(position)))
   })
@@ -176,16 +178,22 @@ fn staying_blades(farm: Board, turbine: Turbine, position: Position) -> List<Siz
   others.filter_map(other => farm.find_planned(turbine.place(other)))
 }
 
-fn spare_blades(blades: [Blade], turbine: Turbine) -> List<Size> {
+fn free_blades(blades: [Blade], turbine: Turbine, position: Position) -> List<Size> {
   claim result.all_distinct(index => index)
-  claim every index in result { index < blades.size and is_spare(blades[index], turbine) }
-  claim every index, blade in blades {
-    if is_spare(blade, turbine) { result.has(index) }
+  claim every index in result {
+    index < blades.size and is_free(blades[index], turbine, position)
   }
 
+  claim every index, blade in blades {
+    if is_free(blade, turbine, position) { result.has(index) }
+  }
+
+  target = turbine.place(position)
   var found = List<Size>()
   for index, blade in blades {
-    if blade.planned is :yard and balance.suits(blade, turbine) { found.push(index) }
+    if (blade.planned is :yard or blade.planned == target) and balance.suits(blade, turbine) {
+      found.push(index)
+    }
   }
 
   found
@@ -202,7 +210,7 @@ fn effort(blade: Blade, target: Place) -> Int {
   if blade.now == target { 0 } else if blade.now is :rotor(_) { 2 } else { 1 }
 }
 
-// `mounted` has the rotor's other blades, and `pool` has the spares in order of static moment.
+// `mounted` has the rotor's other blades, and `pool` has the free ones in order of static moment.
 type Matcher {
   blades: [Blade],
   turbine: read Turbine,
@@ -215,7 +223,7 @@ type Matcher {
   claim every index, blade in @blades { @mounted.has(index) == stays(blade, @turbine, @position) }
   claim @pool.all_distinct(index => index) and is_in_order(@blades, @pool)
   claim every index in @pool { index < @blades.size }
-  claim every index, blade in @blades { @pool.has(index) == is_spare(blade, @turbine) }
+  claim every index, blade in @blades { @pool.has(index) == is_free(blade, @turbine, @position) }
 
 fn Matcher.best_set(self, blade: Size) -> Spare {
   proved require @pool.has(blade)
