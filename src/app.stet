@@ -197,6 +197,9 @@ pub fn App.discard_plan(edit self) {
 }
 
 pub fn App.move(edit self, blade: Size, to: Place) {
+  // The move reaches the board that's shown and saved.
+  claim board.is_move((old @survey).farm, @survey.farm, blade, to)
+
   done = "Moved {wording.move(@survey.farm, blade, to)}."
 
   // allow(slow-guard): it passes over the turbines once for a key.
