@@ -1,8 +1,10 @@
 import ./desk { Desk, down, escape, right }
 import ./farms { Move, blade, find, full_farm, mixed_farm, move, slot }
 
-// The board's cursor stays lit above the dialog, to show which position it's about.
-fn selected_spare(edit desk: Desk) -> Text { "{desk.highlighted().lines()[1]}" }
+// The board's cursor stays lit above the dialog, unless that's tall enough to cover it.
+fn selected_spare(edit desk: Desk) -> Text {
+  "{desk.highlighted().lines().last() else panic("nothing is lit")}"
+}
 
 test "spares are listed best first, with their crane work, and Enter fits one" {
   var desk = Desk.new(mixed_farm([]))
@@ -43,6 +45,16 @@ test "with two gaps, it says which other spare the figure assumes" {
   desk = Desk.new(farm)
   desk.press("\r")
   expect desk.shows("S1 60010.0 10.0 could pass") and desk.shows("is with S2 fitted too")
+}
+
+test "the last of many spares can be chosen" {
+  var farm = full_farm(4)
+  for index in 0..12 { farm.move(index, :yard) }
+  var desk = Desk.new(farm)
+  desk.press("\r" + down.repeat(11))
+  expect desk.shows("Spares for T1 A") and selected_spare(edit desk) == "4C"
+  desk.press("\r")
+  expect find(desk.farm(), "4C").planned == slot("T1", :a)
 }
 
 test "it says so if there's nothing to rank" {
