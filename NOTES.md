@@ -11,6 +11,12 @@
   makes. Distances aren't counted, and a rotor may be left short of blades between two visits.
 - **Is a blade in the repair shop a spare?** Here it isn't ranked until the plan moves it to the
   yard, though the planner may put it on a rotor by hand.
+- **Should one swap be marked as done by itself?** Here `m` refuses both of its blades, since each
+  is in the other's way. `M` records it, but with the rest of the plan. `m` could record both.
+- **Should a board that can't be saved go to a second file?** Here the program only writes the file
+  that it's given, so closing the terminal while it says NOT SAVED loses those changes.
+- **Which part of a long name matters?** At 80 columns, a rotor's row shows about the first ten
+  letters of each serial, and the one under the cursor is given in full. It could show the last.
 
 ## Rules that must always hold
 1. Each blade is in exactly one place, and no position holds two blades.
@@ -43,6 +49,9 @@
 - A lift is one removal or one fitting, so moving a blade between positions takes two. A move
   between the yard and the shop takes none, and is listed separately.
 - The lift list begins by naming every rotor that won't pass once it's carried out.
+- In the yard and the shop, the cursor keeps to its blade when a change reorders the list.
+- A key that's pressed with Alt never changes the board. In a field, Alt-B, Alt-F and Alt-D work on
+  words.
 - Undo goes back to the start of the session, and isn't saved.
 - A file that's damaged or breaks a rule is refused, and left as it is.
 - If a save fails, or someone else has changed the file, the screen says NOT SAVED and the program

@@ -45,7 +45,9 @@ These hold for every call that returns. Nothing proves that the program can't pa
 - Each of those is refused exactly when NOTES.md says so, and then changes nothing.
 - Every change keeps the board from before it. Undo brings that back, and redo reverses an undo.
 
-That a key or a form asks for the right change is only tested.
+That a key or a form asks for the right change is only tested, and so is that changes other than
+moves reach the board that's shown. The proofs tell blades apart by the bytes of their serials.
+Refusing a serial that merely looks like another is only tested.
 
 **Rotors and spares**
 - A rotor passes exactly when it has three blades of its turbine's type within its tolerance, and
@@ -53,8 +55,9 @@ That a key or a form asks for the right change is only tested.
   set that passes, no two moments differ by more than 1.155 tolerances.
 - The ranking offers each yard blade of the right type once, and no other.
 - A spare's imbalance and verdict are those of three different blades: itself, those that stay on
-  the rotor, and the spares that it names for any other gaps. No other choice of those would give a
-  lower figure, and it has no figure only if the rotor can't be completed.
+  the rotor, and those that it names for any other gaps, which are spares or the blade that it
+  replaces. No other choice of those would give a lower figure, and it has no figure only if there
+  are too few of them to complete the rotor.
 - No spare is ranked above one that could reach a lower figure. Ties go as NOTES.md says.
 
 The extra crane work beside each spare comes from a cache, which is only tested.
@@ -67,7 +70,7 @@ The extra crane work beside each spare comes from a cache, which is only tested.
 - The lifts counted are the list's, and the visits counted are its unbroken stays at one turbine.
 
 That no order needs fewer visits is only tested, against exhaustive searches on small farms. If some
-40 or more turbines all exchange blades, the search may stop early. The list is still safe, and the
+30 or more turbines all exchange blades, the search may stop early. The list is still safe, and the
 count says "fewer may do". Moves between the yard and the shop are only tested too.
 
 **What the screen and the printed list are drawn from**
@@ -81,11 +84,13 @@ keys, and follow the printed list on generated plans and on a farm of 1,000 turb
 **Saving**
 - The only write is a save of the board, which asks to replace just the bytes that this program
   last read or tried to write.
-- A save only succeeds if that write did, or the board is the one last known to be in the file.
-  After one that fails, the board doesn't count as saved.
+- A save only succeeds if that write did, or it has just read the same board from the file, or
+  nothing has been saved yet and the board is as it was opened. After one that fails, the board
+  doesn't count as saved.
 
 The rest is only tested: reading the board back, saving after each change, the warning and the
-retry, a failing disk, a kill or a power cut during a save, and two planners at once.
+retry, a failing disk, a kill or a power cut during a save, and two planners at once. If another
+kind of program, such as an editor, writes the file in the instant of a save, its write can be lost.
 
 ## What's checked at run time
 Entered names and figures are checked against their limits, and a file that's opened against those
