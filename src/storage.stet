@@ -5,6 +5,7 @@ import ./board { Board }
 
 // What the file held when this program last read or wrote it. A write that fails may still have
 // reached the file, so its bytes are kept in `unconfirmed`, to tell them from someone else's.
+// Until a write succeeds, `farm` can only be the board that was opened.
 pub type Saved {
   farm: Frozen<Board>?,
   snapshot: Snapshot,
@@ -51,6 +52,7 @@ pub fn Saved.update(edit self, path: Path, farm: Board) {
   }
 
   claim @has_written == (old @has_written or Snapshot.replace_if_unchanged returned _)
+  claim @has_written or @farm is none or @farm == old @farm
   claim if fails { not @holds(farm) }
 
   // A write that failed may have reached the file, and one that succeeded may have been overwritten
