@@ -1,16 +1,6 @@
 # Notes
 
 ## Open questions
-- **Where is a balance point measured from?** The program takes it as the distance from the rotor's
-  axis. A figure measured from the blade's root needs the hub's radius added first, or blades of
-  unequal mass can look better matched than they are.
-- **What makes blades compatible?** Here each turbine takes one type, and all three blades must be
-  of it. No type can stand in for another.
-- **Is there one tolerance, or one for each turbine?** Here each turbine has its own, in kg·m.
-- **What is a crane visit?** Here it's one stay of one crane at one turbine, however many lifts it
-  makes. Distances aren't counted, and a rotor may be left short of blades between two visits.
-- **Is a blade in the repair shop a spare?** Here it isn't ranked until the plan moves it to the
-  yard, though the planner may put it on a rotor by hand.
 - **Should one swap be marked as done by itself?** Here `m` refuses both of its blades, since each
   is in the other's way. `M` records it, but with the rest of the plan. `m` could record both.
 - **Should a board that can't be saved go to a second file?** Here the program only writes the file
@@ -29,6 +19,13 @@
 7. The planner's work is never silently lost or overwritten.
 
 ## Other rules
+- A balance point is measured from the rotor's axis. A figure measured from the blade's root needs
+  the hub's radius added first.
+- Each turbine takes one type, and has its own tolerance, in kg·m. No type can stand in for another.
+- A visit is one stay at one turbine, however many lifts it makes. Distances aren't counted, and a
+  rotor may be left short of blades between two visits.
+- A blade in the repair shop isn't ranked until the plan moves it to the yard, though the planner
+  may put it on a rotor by hand.
 - Serials, types and turbine names are trimmed and put in capitals. Serials are unique, and so are
   turbine names.
 - In a form, two names are the same if they differ only in the kind or width of a space, in
