@@ -2,6 +2,8 @@
 import ./board { Blade, Board, Place, Position, Slot, Turbine }
 import ./units { Mass, Name }
 
+pub const example_file: [u8] = embed "../examples/farm.json"
+
 pub fn slot(turbine: Name, position: Position) -> Place { :rotor(Slot { turbine, position }) }
 
 pub fn turbine(name: Name) -> Turbine { Turbine { name, blade_type: "LM37", tolerance: 50 } }

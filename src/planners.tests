@@ -2,9 +2,11 @@
 import json
 import tasks
 import extra/tui
-import server/scenarios { HostProcess, main_host, read_file, start_command, write_file }
+import server/scenarios {
+  HostProcess, main_host, read_file, run_command, start_command, write_file,
+}
 import ./board { Board, Place }
-import ./farms { full_farm }
+import ./farms { example_file, full_farm }
 import ./main
 import ./storage
 
@@ -135,5 +137,43 @@ test "NOT SAVED is in sight on every screen until a save succeeds" with scenario
     pause()
     expect not screen_of(planner, columns, rows).contains("NOT SAVED")
     expect saved_places()[0] == :yard
+  })
+}
+
+// Sends the example's L-1041 to the yard, lets that save, and then puts the original file back.
+fn start_and_lose_a_save() -> HostProcess {
+  write_file("farm.json", example_file)
+  planner = start()
+  planner.type_text("y")
+  pause()
+  write_file("farm.json", example_file)
+  for _ in 0..3 { pause() }
+  expect screen_of(planner).contains("NOT SAVED")
+  planner
+}
+
+test "quitting keeps an unsaved board in a second file, and doesn't print it" with scenarios {
+  scenarios.run(main.main, autostart: false, () => {
+    planner = start_and_lose_a_save()
+    planner.type_text("q")
+    expect planner.wait_for_exit(5s) == 1 and read_file("farm.json") == example_file.utf8()
+    expect not planner.terminal_output().contains(`"planned"`)
+    message = screen_of(planner, columns: 200)
+    expect message.contains("farm.json.unsaved-1") and message.contains("changed")
+
+    lifts = run_command("farm.json.unsaved-1 --lifts").stdout
+    expect lifts.starts_with("1 lift in 1 visit\n")
+    expect lifts.contains("Remove L-1041 from A, for the yard")
+  })
+}
+
+test "closing the terminal keeps an unsaved board under the lowest free number" with scenarios {
+  scenarios.run(main.main, autostart: false, () => {
+    for number in [1, 3] { write_file("farm.json.unsaved-{number}", "earlier") }
+    planner = start_and_lose_a_save()
+    planner.signal(:hup)
+    expect planner.wait_for_exit(5s) == 129 and read_file("farm.json") == example_file.utf8()
+    for number in [1, 3] { expect read_file("farm.json.unsaved-{number}") == "earlier" }
+    expect run_command("farm.json.unsaved-2 --lifts").stdout.contains("Remove L-1041")
   })
 }
