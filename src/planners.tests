@@ -3,7 +3,7 @@ import json
 import tasks
 import extra/tui
 import server/scenarios {
-  HostProcess, main_host, read_file, run_command, start_command, write_file,
+  HostProcess, main_host, read_file, remove_file, run_command, start_command, write_file,
 }
 import ./board { Board, Place }
 import ./farms { example_file, full_farm }
@@ -132,6 +132,7 @@ test "NOT SAVED is in sight on every screen until a save succeeds" with scenario
     planner.type_text("y" + keys)
     pause()
     expect screen_of(planner, columns, rows).contains("NOT SAVED")
+    expect screen_of(planner, columns, rows).contains("farm.json.unsaved-1")
 
     main_host().edit_disk((edit disk) => disk.free_bytes = 1_000_000)
     pause()
@@ -175,5 +176,82 @@ test "closing the terminal keeps an unsaved board under the lowest free number" 
     expect planner.wait_for_exit(5s) == 129 and read_file("farm.json") == example_file.utf8()
     for number in [1, 3] { expect read_file("farm.json.unsaved-{number}") == "earlier" }
     expect run_command("farm.json.unsaved-2 --lifts").stdout.contains("Remove L-1041")
+  })
+}
+
+type Mishap = replaced | deleted | locked
+
+table Exit      | saved_code: Int | unsaved_code: Int {
+  quit          | 0               | 1
+  control_c     | 130             | 1
+  end_of_input  | 130             | 1
+  hangup        | 129             | 129
+  interrupt     | 130             | 130
+  asked_to_stop | 143             | 143
+}
+
+fn leave(planner: HostProcess, how: Exit) -> Int? {
+  match how {
+    :quit => planner.type_text("q")
+    :control_c => planner.type_text("\x03")
+    :end_of_input => planner.close_input()
+    :hangup => planner.signal(:hup)
+    :interrupt => planner.signal(:int)
+    :asked_to_stop => planner.signal(:term)
+  }
+
+  planner.wait_for_exit(5s)
+}
+
+// The file of a farm with one turbine, after its first blade has been sent to this place.
+fn file_with_move(to: Place) -> Text {
+  var farm = full_farm(1)
+  farm.move(0, to)
+  storage.encode(farm)
+}
+
+test "however the program ends, the board is in its file or else in one copy" with scenarios {
+  how = each(Exit.all)
+  mishap: Mishap? = each(none, Mishap.replaced, Mishap.deleted, Mishap.locked)
+  delay = each(0s, 3s)  // That's before and after the warning appears.
+  scenarios.run(main.main, autostart: false, () => {
+    write_file("farm.json", storage.encode(full_farm(1)))
+    planner = start()
+    planner.type_text("y")
+    pause()
+    match mishap {
+      some(:replaced) => write_file("farm.json", "a colleague's")
+      some(:deleted) => remove_file("farm.json")
+      some(:locked) => main_host().edit_disk((edit disk) => disk.denied.push("farm.json"))
+      none => {}
+    }
+
+    before = read_file("farm.json")
+    _ = tasks.sleep(delay)
+    code = leave(planner, how)
+    expect read_file("farm.json") == before and read_file("farm.json.unsaved-2") is none
+    kept = read_file("farm.json.unsaved-1")
+    if mishap is none {
+      expect code == how.saved_code and before == file_with_move(:yard) and kept is none
+    } else {
+      expect code == how.unsaved_code and kept == file_with_move(:yard)
+    }
+  })
+}
+
+test "two unsaved planners who leave at once each get a copy of their own" with scenarios {
+  scenarios.run(main.main, autostart: false, () => {
+    write_file("farm.json", storage.encode(full_farm(1)))
+    (first, second) = (start(), start())
+    pause()
+    remove_file("farm.json")
+    main_host().set_disk_fault(:slow(10ms))
+    first.type_text("yq")
+    second.type_text("rq")
+    for (planner, place) in [(first, Place.yard), (second, Place.shop)] {
+      expect planner.wait_for_exit(5s) == 1
+      number = if screen_of(planner, columns: 200).contains("unsaved-1") { 1 } else { 2 }
+      expect read_file("farm.json.unsaved-{number}") == file_with_move(place)
+    }
   })
 }
