@@ -3,8 +3,6 @@
 ## Open questions
 - **Should one swap be marked as done by itself?** Here `m` refuses both of its blades, since each
   is in the other's way. `M` records it, but with the rest of the plan. `m` could record both.
-- **Should a board that can't be saved go to a second file?** Here the program only writes the file
-  that it's given, so closing the terminal while it says NOT SAVED loses those changes.
 - **Which part of a long name matters?** At 80 columns, a rotor's row shows about the first ten
   letters of each serial, and the one under the cursor is given in full. It could show the last.
 
@@ -17,6 +15,7 @@
 5. Following the lift list gives exactly the planned arrangement, in the visits that were counted.
 6. No spare is ranked above one that would balance the rotor better.
 7. The planner's work is never silently lost or overwritten.
+8. Keeping an unsaved board never changes or replaces a file that already exists.
 
 ## Other rules
 - A balance point is measured from the rotor's axis. A figure measured from the blade's root needs
@@ -52,7 +51,11 @@
 - Undo goes back to the start of the session, and isn't saved.
 - A file that's damaged or breaks a rule is refused, and left as it is.
 - If a save fails, or someone else has changed the file, the screen says NOT SAVED and the program
-  keeps trying. If the board is still unsaved at the end, it's printed, and the exit code is 1,
-  or the signal's if one stopped the program.
+  keeps trying.
 - That includes a file that's replaced or deleted after the planner's last save, which is checked
   every 2 seconds and at the end. Someone who has changed nothing isn't warned.
+- If the board is still unsaved at the end, it's kept in a copy as README.md says, and the exit code
+  is 1, or the signal's if one stopped the program. A board that's saved leaves no copy.
+- A copy's name isn't free if anything has it, even a folder or a broken link. The copy gets the
+  permissions of a new file. If FILE is a link, the copy goes beside the link.
+- After a signal, the last save and the copy have 5 seconds to finish.

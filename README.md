@@ -34,6 +34,14 @@ The board shows the plan, and `*` marks a blade that has yet to be moved. A blad
 its mass times its balance point, **measured from the rotor's axis**. A rotor's imbalance is the
 vector sum of its three moments, 120° apart, in kg·m. NOTES.md has the other rules.
 
+## If it says NOT SAVED
+The file can't be written, or something else has changed it. If that's still so when you quit, press
+Ctrl-C, stop the program or close the terminal, your board is kept in a second file beside the
+first. For farm.json, look for **farm.json.unsaved-1**, or the lowest higher number whose name was
+free. If there are several, go by their dates. A copy opens like any board, and stays until you
+delete it. If it can't be written either, as on a full disk, the board is printed, so quit with `q`
+if you can.
+
 ## What's proved
 These hold for every call that returns. Nothing proves that the program can't panic or hang.
 
@@ -82,15 +90,21 @@ Drawing and wording them is only tested. Tests read the screen against its board
 keys, and follow the printed list on generated plans and on a farm of 1,000 turbines.
 
 **Saving**
-- The only write is a save of the board, which asks to replace just the bytes that this program
-  last read or tried to write.
+- A save writes only the board, and asks to replace just the bytes that this program last read or
+  tried to write.
 - A save only succeeds if that write did, or it has just read the same board from the file, or
   nothing has been saved yet and the board is as it was opened. After one that fails, the board
   doesn't count as saved.
+- A copy is tried exactly when the last save fails, and the board is printed exactly when the copy
+  fails too.
+- The copy is the only other write. It has the board that the save was given, and asks for a file
+  that doesn't exist yet, under each number in turn until one is free.
 
-The rest is only tested: reading the board back, saving after each change, the warning and the
-retry, a failing disk, a kill or a power cut during a save, and two planners at once. If another
-kind of program, such as an editor, writes the file in the instant of a save, its write can be lost.
+The rest is only tested: reading the board back, saving after each change and at each kind of
+ending, how a copy's name is spelled, the messages and the retry, a failing disk, a kill or a power
+cut during a save, and two planners at once. If another kind of program, such as an editor, writes
+the file in the instant of a save, its write can be lost. On a shared folder with no hard links,
+that can also happen to a file that it creates under a copy's name in the instant of the copy.
 
 ## What's checked at run time
 Entered names and figures are checked against their limits, and a file that's opened against those

@@ -2,4 +2,7 @@ stet 55 sha384:26ddffcae810c9e652173bd82c143449b901fbec22662ef3d37be99e9c436ea6b
 
 // All that this program may access. If its code needs more, stet check says what to add.
 limits src/main.stet
-  may edit $1
+  // An unsaved board is kept beside FILE, in whatever folder that is, and no narrower limit can
+  // name that place. The claims in src/main.stet and src/storage.stet say what may be written.
+  may edit anything
+  only src/storage, test/run may use files

@@ -5,9 +5,11 @@ import cli
 import file_changes
 import io
 import screen_io { ScreenIo }
+import sockets
 import terminal
 import extra/term_ui as ui
 import ./app { App }
+import ./board { Board }
 import ./report
 import ./storage { Saved }
 import ./styles
@@ -22,9 +24,21 @@ data Options {
 
 Options is cli.Cli { file as "FILE" }
 
-// **One way to write.** Every save first checks that nobody else has changed the file.
-claim never uses files except [file_changes.snapshot, file_changes.Snapshot.replace_if_unchanged]
+// **Two ways to write.** A save first checks that nobody else has changed the file, and a copy only
+// takes a name that's free.
+claim never uses files except [
+  file_changes.snapshot,
+  file_changes.Snapshot.replace_if_unchanged,
+  io.save_new,
+]
+
 claim never uses file_changes.Snapshot.replace_if_unchanged except [Saved.update]
+claim never uses io.save_new except [storage.keep_copy]
+
+// A copy is always named after FILE.
+claim before storage.keep_copy(path, _) {
+  any cli.read<Options>(_, _, _, _, _) returned options { path == options.file.path() }
+}
 
 // How long the program has to finish after a signal such as SIGTERM.
 const time_to_stop = 5s
@@ -37,21 +51,25 @@ const check_interval = 2s
 // `save_problem` says why the last save failed.
 type State { screen: Screen, saved: Saved, save_problem: Text = "" }
 
-fn State.save(edit self, path: Path) { @saved.update(path, @screen.app.survey.farm) }
-
 // A save that fails is tried again, and the screen says so until one succeeds.
 fn autosave(edit state: State, path: Path) {
   is_saved = state.saved.holds(state.screen.app.survey.farm)
   if ui.every("save", if is_saved { check_interval } else { save_interval }) {
     state.save_problem = ""
-    state.save(path) catch e { state.save_problem = "NOT SAVED: {e.unquoted()}" }
+    state.saved.update(path, state.screen.app.survey.farm) catch e {
+      state.save_problem = e.unquoted()
+    }
   }
 
   if state.save_problem.is_empty() { return }
 
-  // The warning floats over a blank row, so that no dialog or short screen can hide it.
-  ui.label("")
-  ui.overlay(:bottom_left, width: :fill, () => ui.text(state.save_problem, style: styles.warning))
+  // A terminal that's closed shows no message, so this says in advance where the copy will be.
+  warning = "NOT SAVED: {state.save_problem}\n"
+    + "If you leave, look in {storage.copy_path(path, 1)}, or the next free number."
+
+  // The first makes room. The second floats over it, so that no dialog or short screen can hide it.
+  ui.text(warning)
+  ui.overlay(:bottom_left, width: :fill, () => ui.text(warning, style: styles.warning))
 }
 
 // Takes over the terminal, runs the view until it ends, and then puts the terminal back.
@@ -74,6 +92,29 @@ table exit_code(ending: ui.Ending) -> u8 {
   :interrupted => 130  // as a shell reports Ctrl-C
 }
 
+// Returns whether the board is in its own file. If it isn't, this says where it is.
+fn save_at_end(edit saved: Saved, path: Path, farm: Board) -> Bool {
+  // **Never lost.** The board is saved, or else copied, or else printed, and only one of those.
+  claim result == (Saved.update(_, path, farm) returned _)
+  claim (storage.keep_copy called) == not result
+  claim (Console.print called) == not (result or storage.keep_copy(path, farm) returned _)
+  claim before Console.print(printed) { printed == storage.encode(farm) }
+
+  saved.update(path, farm) catch problem {
+    kept = storage.keep_copy(path, farm) catch e {
+      Console.print(storage.encode(farm))
+      Log.line("blades: can't keep a copy of the board: {e}")
+      Log.line("blades: can't save the board, so it's printed above: {problem}")
+      return false
+    }
+
+    Log.line("blades: can't save the board, so it's kept in {kept.display()}: {problem}")
+    return false
+  }
+
+  true
+}
+
 fn main() -> u8 {
   options = cli.read<Options>("blades") catch e { return cli.report(e) }
   path = options.file.path()
@@ -92,10 +133,11 @@ fn main() -> u8 {
     io.report(1, "blades: can't use the terminal: {e}")
   }
 
-  state.save(path) catch e {
-    Console.print(storage.encode(state.screen.app.survey.farm))
-    return io.report(1, "blades: can't save the board, so it's printed above: {e}")
-  }
+  // A signal that comes now, as when the terminal is closed just after q, waits for the last save.
+  (is_saved, received) = sockets.until_signal([:int, :term, :hup, :quit], time_to_stop, () => {
+    as_cleanup(() => save_at_end(edit state.saved, path, state.screen.app.survey.farm))
+  })
 
-  code
+  if received is some(signal) { Signals.exit_with_signal(signal) }
+  if is_saved { code } else { 1 }
 }

@@ -42,13 +42,14 @@ test "the board is saved and the terminal is put back after SIGTERM" {
   expect Terminal.mode is :normal and Signals.exit_signal == :term and saved_place("1A") == :yard
 }
 
-test "a board that can't be saved says so, and is printed at the end" {
+test "a board that can't be saved or copied says so, and is printed at the end" {
   start_with_a_farm()
   Fs.free_bytes = 0
   Stdin.after(1s, "y")
   Stdin.after(2s, "q")
   expect main() == 1 and saved_place("1A") != :yard
   expect Stdout.out.contains("NOT SAVED") and Stdout.out.contains(`"planned": "yard"`)
+  expect Fs.files.keys() == ["farm.json"]
 }
 
 test "a file that isn't a board is left alone" {

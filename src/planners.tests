@@ -1,4 +1,5 @@
 // These tests run whole programs on a simulated machine, to kill them and to run two at once.
+import io
 import json
 import tasks
 import extra/tui
@@ -99,7 +100,7 @@ test "a planner is told if something overwrites work that was already saved" wit
     expect planner.terminal_output().contains("NOT SAVED")
     planner.type_text("q")
     expect planner.wait_for_exit(5s) == 1 and read_file("farm.json") == stale
-    expect planner.terminal_output().contains(`"planned": "yard"`)
+    expect read_file("farm.json.unsaved-1") == file_with_move(:yard)
   })
 }
 
@@ -179,6 +180,23 @@ test "closing the terminal keeps an unsaved board under the lowest free number" 
   })
 }
 
+test "the board is printed if its whole folder has gone" with scenarios {
+  scenarios.run(main.main, autostart: false, () => {
+    write_file("site/farm.json", example_file)
+    planner = start_command("site/farm.json", has_terminal: true)
+    planner.type_text("y")
+    pause()
+    main_host().run_function(() => io.remove_tree("site") catch e { panic("{e}") })
+    planner.type_text("q")
+    expect planner.wait_for_exit(5s) == 1
+
+    var farm = json.decode<Board>(example_file)
+    farm.move(0, :yard)
+    expect planner.terminal_output().replace("\r", "").contains(storage.encode(farm))
+    expect planner.terminal_output().contains("can't save the board, so it's printed above")
+  })
+}
+
 type Mishap = replaced | deleted | locked
 
 table Exit      | saved_code: Int | unsaved_code: Int {
@@ -236,6 +254,23 @@ test "however the program ends, the board is in its file or else in one copy" wi
     } else {
       expect code == how.unsaved_code and kept == file_with_move(:yard)
     }
+  })
+}
+
+test "a signal that comes just after q doesn't cut the last save or the copy short" with scenarios {
+  how = each(Exit.hangup, Exit.interrupt, Exit.asked_to_stop)
+  is_deleted = each(false, true)
+  scenarios.run(main.main, autostart: false, () => {
+    write_file("farm.json", storage.encode(full_farm(1)))
+    planner = start()
+    pause()
+    if is_deleted { remove_file("farm.json") }
+    main_host().set_disk_fault(:slow(50ms))
+    planner.type_text("yq")
+    _ = tasks.sleep(20ms)
+    expect leave(planner, how) == how.unsaved_code
+    (file, kept) = (read_file("farm.json"), read_file("farm.json.unsaved-1"))
+    expect (file else kept) == file_with_move(:yard) and (kept is not none) == is_deleted
   })
 }
 

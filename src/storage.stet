@@ -1,5 +1,6 @@
 // Keeps a board in a JSON file.
 import file_changes { Snapshot }
+import io
 import json
 import ./board { Board }
 
@@ -72,4 +73,29 @@ pub fn Saved.update(edit self, path: Path, farm: Board) {
   @unconfirmed = bytes
   @snapshot.replace_if_unchanged(path, bytes)
   self = Saved { farm: Frozen.of(farm), snapshot: Snapshot { bytes }, has_written: true }
+}
+
+pub fn copy_path(path: Path, number: Int) -> Path { "{path}.unsaved-{number}" }
+
+// Keeps a board that couldn't be saved beside its file, under the lowest number that's free.
+pub fn keep_copy(path: Path, farm: Board) -> Path {
+  // **A true copy.** It writes only this board, and only succeeds with the name that it wrote to.
+  claim before io.save_new(_, written, _) { written == encode(farm).bytes }
+  claim if succeeds { last io.save_new(to, _, _) returned _ and to == result }
+
+  // **The lowest number.** It tries each in turn, and only goes on if that name is taken.
+  claim before io.save_new(to, _, _) {
+    to == copy_path(path, io.save_new.calls.size + 1)
+      and not io.save_new returned _
+      and every io.save_new failed e { e.reason is :exists }
+  }
+
+  bytes = encode(farm).into_bytes()
+  var number = 0
+  loop {
+    number += 1
+    to = copy_path(path, number)
+    io.save_new(to, bytes) catch io.Error { reason: :exists, .. } { continue }
+    return to
+  }
 }

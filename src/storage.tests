@@ -93,3 +93,34 @@ test "someone who only looks at a board isn't warned when another planner saves 
   reader.update(path, Board.new())
   expect load(path).0 == full_farm(1)
 }
+
+test "a copy takes the lowest free number, opens as a board and changes no other file" (
+  moves: List<Move>,
+  is_taken: [Bool; 4],
+) {
+  io.save(path, "a colleague's")
+  for index, taken in is_taken {
+    if taken {
+      Fs.files["farm.json.unsaved-{index + 1}"] = "x".repeat(index).into_bytes()
+    }
+  }
+
+  var expected = copy Fs.files
+  lowest = (is_taken.find(false) else 4) + 1
+  expected["farm.json.unsaved-{lowest}"] = encode(mixed_farm(moves)).into_bytes()
+  kept = keep_copy(path, mixed_farm(moves))
+  expect Fs.files == expected and load(kept).0 == mixed_farm(moves)
+}
+
+test "on a failing disk, a copy is whole or missing, and an earlier one is left alone" {
+  earlier = keep_copy(path, full_farm(1))
+  var is_kept = false
+  simulate(() => {
+    _ = keep_copy(path, full_farm(2)) catch _ { return }
+    is_kept = true
+  })
+
+  expect load(earlier).0 == full_farm(1)
+  (farm, saved) = load("farm.json.unsaved-2")
+  expect farm == full_farm(2) or not (is_kept or saved.has_file())
+}
