@@ -1,8 +1,11 @@
 // Boards for the other tests to work on.
+import json
 import ./board { Blade, Board, Place, Position, Slot, Turbine }
 import ./units { Mass, Name }
 
 pub const example_file: [u8] = embed "../examples/farm.json"
+
+pub fn example_farm() -> Board { json.decode<Board>(example_file) }
 
 pub fn slot(turbine: Name, position: Position) -> Place { :rotor(Slot { turbine, position }) }
 

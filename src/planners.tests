@@ -190,7 +190,7 @@ test "the board is printed if its whole folder has gone" with scenarios {
     planner.type_text("q")
     expect planner.wait_for_exit(5s) == 1
 
-    var farm = json.decode<Board>(example_file)
+    var farm = farms.example_farm()
     farm.move(0, :yard)
     expect planner.terminal_output().replace("\r", "").contains(storage.encode(farm))
     expect planner.terminal_output().contains("can't save the board, so it's printed above")
