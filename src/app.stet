@@ -179,6 +179,11 @@ pub fn App.delete_turbine(edit self) {
 }
 
 pub fn App.settle_blade(edit self) {
+  // The record reaches the board that's shown and saved.
+  claim if (old self).blade_here() is some(pointed) {
+    @survey.farm.blades[pointed].now == (old @survey).farm.blades[pointed].planned
+  }
+
   index = @blade_here() else return @warn(wording.no_blade)
   blade = copy @survey.farm.blades[index]
   done = "Recorded that {blade.serial} is now {wording.at(blade.planned)}."

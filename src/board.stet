@@ -268,6 +268,15 @@ pub fn Board.remove_turbine(edit self, index: Size) {
 pub fn Board.settle(edit self, index: Size) {
   require index < @blades.size
 
+  // **Always recorded.** Any move can be marked as done, whatever else the plan has.
+  claim @blades[index].now == (old @blades)[index].planned
+
+  // **No other work.** No blade's plan changes, and no other blade is recorded as fitted.
+  claim every i, before in old @blades {
+    @blades[i].planned == before.planned
+      and (i == index or @blades[i].now == before.now or @blades[i].now is not :rotor(_))
+  }
+
   claim fails == any i, other in old @blades {
     i != index and other.now is :rotor(_) and other.now == (old @blades)[index].planned
   }
