@@ -1,13 +1,11 @@
 # Notes
 
 ## Open questions
-- **Should one swap be marked as done by itself?** Here `m` refuses both of its blades, since each
-  is in the other's way. `M` records it, but with the rest of the plan. `m` could record both.
 - **Which part of a long name matters?** At 80 columns, a rotor's row shows about the first ten
   letters of each serial, and the one under the cursor is given in full. It could show the last.
 
 ## Rules that must always hold
-1. Each blade is in exactly one place, and no position holds two blades.
+1. Each blade is in exactly one place, and no position holds two blades, now or in the plan.
 2. A rotor passes only with three compatible blades within its tolerance.
 3. The lift list never fits a blade before it has been removed elsewhere, or into a position that
    another blade still fills.
@@ -16,6 +14,7 @@
 6. No spare is ranked above one that would balance the rotor better.
 7. The planner's work is never silently lost or overwritten.
 8. Keeping an unsaved board never changes or replaces a file that already exists.
+9. Marking a move as done changes no blade's planned place, and records no other blade as fitted.
 
 ## Other rules
 - A balance point is measured from the rotor's axis. A figure measured from the blade's root needs
@@ -36,7 +35,9 @@
 - A new blade can't be entered on a turbine that doesn't exist, or in a position that's filled,
   either now or in the plan.
 - A turbine can't be deleted while it has blades, either now or in the plan.
-- A blade's move can't be marked as done while another blade still hangs in its position.
+- A blade's move can always be marked as done. Another blade that's still recorded in its position
+  is then recorded as in the yard, wherever it's bound, and the rest of its move stays on the lift
+  list. The notice names both, and one undo takes it all back.
 - Spares can be ranked for a filled position too. Choosing one sends the old blade to the yard.
 - If a rotor has other gaps, each spare is ranked with the best other spares for those, which
   include the blade that it would replace. Its extra crane work counts only itself.

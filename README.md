@@ -13,7 +13,8 @@ Name a file that doesn't exist to start an empty board. Changes are saved as you
 
 To try it, press Down, Left and Enter to rank the spares for WTG-02's gap, and Enter to take the
 best. Then press Down, Space, Down, Left and Space to swap a blade between WTG-03 and WTG-04, which
-makes both pass. Press `l` for the 5 lifts in 4 visits.
+makes both pass. Press `l` for the 5 lifts in 4 visits. Back on the board, `m` records that L-1190
+has been fitted. L-1165, which hung there, is then in the yard until its own move is marked as done.
 
 | Key | What it does |
 |-|-|
@@ -50,12 +51,15 @@ These hold for every call that returns. Nothing proves that the program can't pa
 - A move changes only the plan for that blade and the one that it swaps with. Adding, editing,
   deleting, marking as done and discarding change just what they name. A turbine that's renamed
   keeps its blades, with their details and positions.
+- Marking a move as done always puts that blade in its planned place, and any blade that still hung
+  there in the yard. It changes no blade's plan, and records no other blade as fitted.
 - Each of those is refused exactly when NOTES.md says so, and then changes nothing.
 - Every change keeps the board from before it. Undo brings that back, and redo reverses an undo.
 
-That a key or a form asks for the right change is only tested, and so is that changes other than
-moves reach the board that's shown. The proofs tell blades apart by the bytes of their serials.
-Refusing a serial that merely looks like another is only tested.
+That a key or a form asks for the right change is only tested. So is that a change reaches the board
+that's shown, except for a move and for the blade whose move is marked as done. The proofs tell
+blades apart by the bytes of their serials. Refusing a serial that merely looks like another is only
+tested.
 
 **Rotors and spares**
 - A rotor passes exactly when it has three blades of its turbine's type within its tolerance, and

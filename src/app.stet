@@ -185,8 +185,7 @@ pub fn App.settle_blade(edit self) {
   }
 
   index = @blade_here() else return @warn(wording.no_blade)
-  blade = copy @survey.farm.blades[index]
-  done = "Recorded that {blade.serial} is now {wording.at(blade.planned)}."
+  done = "Recorded that {wording.arrival(@survey.farm, index)}."
   @change_or_warn(done, (edit farm) => farm.settle(index))
 }
 

@@ -264,7 +264,15 @@ pub fn Board.remove_turbine(edit self, index: Size) {
   @turbines.remove(index)
 }
 
-// Records that one blade has reached its planned place.
+// Returns the index of another blade that still hangs in the position that's planned for this one.
+pub fn Board.find_in_way_of(self, index: Size) -> Size? {
+  blade = @blades[index]
+  if blade.planned is not :rotor(_) or blade.now == blade.planned { return none }
+  @blades.find_where(other => other.now == blade.planned)
+}
+
+// Records that one blade has reached its planned place. A blade that was in its way must have come
+// down, so that one is now in the yard.
 pub fn Board.settle(edit self, index: Size) {
   require index < @blades.size
 
@@ -277,24 +285,22 @@ pub fn Board.settle(edit self, index: Size) {
       and (i == index or @blades[i].now == before.now or @blades[i].now is not :rotor(_))
   }
 
-  claim fails == any i, other in old @blades {
-    i != index and other.now is :rotor(_) and other.now == (old @blades)[index].planned
-  }
-
   claim @turbines == old @turbines and @blades.size == old @blades.size
   claim every i, before in old @blades {
-    @blades[i]
-      == if succeeds and i == index { Blade { ..before, now: before.planned } } else { before }
+    @blades[i] == Blade {
+      ..before,
+      now: if i == index {
+        before.planned
+      } else if before.now is :rotor(_) and before.now == (old @blades)[index].planned {
+        :yard
+      } else {
+        before.now
+      },
+    }
   }
 
-  target = copy @blades[index].planned
-  if target is :rotor(_)
-      and @blades.find_where(blade => blade.now == target) is some(holder)
-      and holder != index {
-    fail Refusal.occupied(@blades[holder].serial)
-  }
-
-  @blades[index].now = target
+  if @find_in_way_of(index) is some(lowered) { @blades[lowered].now = :yard }
+  @blades[index].now = @blades[index].planned
 }
 
 // Records that the whole plan has been carried out.

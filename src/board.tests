@@ -65,12 +65,12 @@ test "a turbine can't be removed until its blades have really left" {
   expect farm.turbines.is_empty() and farm.blades.size == 3
 }
 
-test "a blade can't be recorded as fitted until the one in its way is down" {
+test "a blade that's recorded as fitted leaves the one in its way in the yard" {
   var farm = full_farm(1)
   farm.add_blade(blade("S1", 6000, :yard))
   move(edit farm, "S1", slot("T1", :a))
-  expect farm.settle(index_of(farm, "S1")) fails :occupied("1A")
-  farm.settle(index_of(farm, "1A"))
+  is_removal_recorded = each(false, true)
+  if is_removal_recorded { farm.settle(index_of(farm, "1A")) }
   farm.settle(index_of(farm, "S1"))
   expect find(farm, "S1").now == slot("T1", :a) and find(farm, "1A").now == :yard
 }

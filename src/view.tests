@@ -1,7 +1,7 @@
 import ./board { Blade, Place }
 import ./lifts
 import ./desk { Desk, down, escape, left, right, up }
-import ./farms { blade, example_farm, find, full_farm, mixed_farm, move, slot }
+import ./farms { Few, Move, blade, example_farm, find, full_farm, mixed_farm, move, slot }
 
 test "each rotor shows its blades, its imbalance and its verdict" {
   var farm = full_farm(3)
@@ -124,8 +124,8 @@ test "l shows the lift list, which scrolls" {
 
 test "work that's marked as done leaves the lift list" {
   var desk = Desk.new(mixed_farm([]))
-  desk.press("\r\rm")
-  expect desk.shows("B0 is in that position") and desk.shows("2 lifts")
+  desk.press("\r\r")
+  expect desk.shows("2 lifts")
   desk.press("\tm")
   expect desk.shows("Recorded that B0 is now in the yard.") and desk.shows("1 lift in 1 visit")
   desk.press("M")
@@ -169,6 +169,30 @@ test "a blade that made way for another has still to be taken to the shop" {
   desk.press("ml")
   expect desk.shows("0 lifts in 0 visits")
   expect desk.reads("With no crane Take L-1041 from the yard to the repair shop")
+}
+
+test "m names each blade whose place it changes, and one undo takes it all back" (
+  moves: List<Move>,
+  place: Few,
+) {
+  before = mixed_farm(moves)
+  var desk = Desk.new(before)
+  desk.press(
+    if place < 9 {
+      down.repeat(place / 3) + right.repeat(place % 3)
+    } else {
+      "\t".repeat(place - 9)
+    }
+  )
+  desk.press("m")
+  for index, after in desk.farm().blades {
+    if after == before.blades[index] { continue }
+    at = wording.at(after.now)
+    expect desk.shows("that {after.serial} is now {at}") or desk.shows("and {after.serial} {at}.")
+  }
+
+  desk.press("u")
+  expect desk.farm() == before
 }
 
 test "X discards the plan, and u brings it back" {

@@ -34,6 +34,13 @@ pub fn move(farm: Board, index: Size, to: Place) -> Text {
   "{text}, and {farm.blades[displaced].serial} to {farm.blades[index].planned.label()}"
 }
 
+// Says where each blade is once this one's move has been marked as done.
+pub fn arrival(farm: Board, index: Size) -> Text {
+  text = "{farm.blades[index].serial} is now {at(farm.blades[index].planned)}"
+  lowered = farm.find_in_way_of(index) else return text
+  "{text} and {farm.blades[lowered].serial} in the yard"
+}
+
 // As in "+2 lifts, +1 visit".
 pub fn extra_work(before: CraneWork, after: CraneWork) -> Text {
   lifts = signed(after.lifts - before.lifts, "lift", "lifts")
