@@ -1,4 +1,4 @@
-import ./board { Blade, Place }
+import ./board { Blade, Place, Turbine }
 import ./lifts
 import ./desk { Desk, down, escape, left, right, up }
 import ./farms { Few, Move, blade, example_farm, find, full_farm, mixed_farm, move, slot }
@@ -77,6 +77,19 @@ test "each sentence about blades and turbines is shown whole, with long names to
     desk.press(keys)
     expect desk.reads(sentence.replace("#", prefix))
   }
+}
+
+test "a long serial or turbine name shows its end, with the blade's marks" {
+  var farm = example_farm()
+  index = farms.index_of(farm, "L-1190")
+  farm.revise_blade(index, Blade { ..farm.blades[index], serial: "LM37.3P2-2019-01190" })
+  farm.revise_turbine(2, Turbine { ..farm.turbines[2], name: "NORTH RIDGE FARM WTG-03" })
+  var desk = Desk.new(farm)
+  expect desk.shows("│ …DGE FARM WTG-03 L-1163 L-1164 …019-01190 ")
+  desk.press(down + down + left + " ")
+  expect desk.shows("│ …DGE FARM WTG-03 L-1163 L-1164 […9-01190] ")
+  desk.press(down + left + " ")
+  expect desk.shows("│ WTG-04 L-1188 *…19-01190 L-1189 ") and desk.shows("WTG-03 L-1163 ")
 }
 
 test "Esc lets go of a blade, and so does putting it back" {
