@@ -1,5 +1,7 @@
+import unicode
 import ./board { Blade, Place, Turbine }
 import ./lifts
+import ./units
 import ./desk { Desk, down, escape, left, right, up }
 import ./farms { Few, Move, blade, example_farm, find, full_farm, mixed_farm, move, slot }
 
@@ -90,6 +92,49 @@ test "a long serial or turbine name shows its end, with the blade's marks" {
   expect desk.shows("│ …DGE FARM WTG-03 L-1163 L-1164 […9-01190] ")
   desk.press(down + left + " ")
   expect desk.shows("│ WTG-04 L-1188 *…19-01190 L-1189 ") and desk.shows("WTG-03 L-1163 ")
+}
+
+// Each way that a name is shown in a column. The keys bring the blade at T1 A there, and its cell
+// is between the texts `before` and `after`.
+table NameCell | keys: Str | before: Str | open: Str | close: Str | after: Str {
+  turbine      | ""        | "│ "        | ""        | ""         | " 1A"
+  fitted       | ""        | "T1      "  | ""        | ""         | " 1B"
+  fitted_held  | " "       | "T1      "  | "["       | "]"        | " 1B"
+  to_be_fitted | "yM\r\r"  | "T1      "  | "*"       | ""         | " 1B"
+  in_yard      | "yM"      | "│ "        | ""        | ""         | " LM37 6"
+  held_in_yard | "y\t "    | "│ "        | "["       | "]"        | " LM37 6"
+  for_yard     | "y"       | "│ "        | "*"       | ""         | " LM37 6"
+  in_shop      | "rM"      | "│ "        | ""        | ""         | " LM37 6"
+  held_in_shop | "r\t\t "  | "│ "        | "["       | "]"        | " LM37 6"
+  for_shop     | "r"       | "│ "        | "*"       | ""         | " LM37 6"
+  spare        | "y\r"     | "│ "        | ""        | ""         | " 60000.0       0.0"
+}
+
+test "every column shows a name whole, or else as much of its end as fits" {
+  cell = each(NameCell.all)
+  letter = each("X", "風", "E\u{301}")
+  name = units.Name.of("N{letter.repeat(each(0, 5, 9, 12, 13, 14, 19, 60))}-7")
+    else panic("that's a name")
+  var farm = full_farm(1)
+  if cell is :turbine {
+    farm.revise_turbine(0, farms.turbine(name))
+  } else {
+    farm.revise_blade(0, Blade { ..farm.blades[0], serial: name })
+  }
+
+  var desk = Desk.new(farm, (each(60, 80, 121), 30))
+  desk.press(cell.keys)
+  (above, some(_)) = desk.frame().text().cut_text(cell.after) else panic("the row isn't shown")
+  shown = above.split_text(cell.before).last() else panic("the cell isn't shown")
+  width = tui.display_width(shown)
+
+  var end = unicode.graphemes(name).list(), expected = "{cell.open}{name}{cell.close}"
+  while tui.display_width(expected) > width {
+    end.remove(0)
+    expected = "{cell.open}…{end.join("")}{cell.close}"
+  }
+
+  expect shown.trim_end() == expected
 }
 
 test "Esc lets go of a blade, and so does putting it back" {
