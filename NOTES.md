@@ -1,8 +1,7 @@
 # Notes
 
 ## Open questions
-- **Which part of a long name matters?** At 80 columns, a rotor's row shows about the first ten
-  letters of each serial, and the one under the cursor is given in full. It could show the last.
+None.
 
 ## Rules that must always hold
 1. Each blade is in exactly one place, and no position holds two blades, now or in the plan.
@@ -46,6 +45,8 @@
 - A lift is one removal or one fitting, so moving a blade between positions takes two. A move
   between the yard and the shop takes none, and is listed separately.
 - The lift list begins by naming every rotor that won't pass once it's carried out.
+- In the rotors, the yard, the shop and the ranked spares, a serial or a turbine's name that doesn't
+  fit its column is shown as "…" and as much of its end as fits. Its `*` or brackets stay in sight.
 - In the yard and the shop, the cursor keeps to its blade when a change reorders the list.
 - A key that's pressed with Alt never changes the board. In a field, Alt-B, Alt-F and Alt-D work on
   words.

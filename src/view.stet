@@ -4,6 +4,7 @@ import extra/tui { Style }
 import ./app { App, Cursor, Notice, Pane }
 import ./balance
 import ./board { Position }
+import ./cells
 import ./forms { Form }
 import ./picker { Picker }
 import ./report
@@ -109,7 +110,7 @@ fn rotor_cell(state: App, row: Size, column: Size) {
   turbine = state.survey.farm.turbines[row]
   rotor = state.survey.rotors[row]
   match column {
-    0 => ui.label(turbine.name)
+    0 => cells.turbine(turbine.name)
     1..=3 => {
       position = Position.all[column - 1]
       is_here = state.turbine_here() == row and state.cursor.position == position
@@ -142,15 +143,15 @@ fn stock_panel(state: App, pane: Pane, title: Str, blades: [Size], selected: Siz
 fn blade_cell(state: App, index: Size?, is_here: Bool) {
   found = index else return ui.label("(empty)", style: Style { dim: not is_here, reverse: is_here })
   blade = state.survey.farm.blades[found]
-  (text, color): (Text, tui.Color) = if state.held == found {
-    ("[{blade.serial}]", :magenta)
+  (before, after, color): (Str, Str, tui.Color) = if state.held == found {
+    ("[", "]", :magenta)
   } else if blade.now != blade.planned {
-    ("*{blade.serial}", :cyan)
+    ("*", "", :cyan)
   } else {
-    ("{blade.serial}", :usual)
+    ("", "", :usual)
   }
 
-  ui.label(text, style: Style { color, reverse: is_here })
+  cells.serial(blade.serial, Style { color, reverse: is_here }, before, after)
 }
 
 fn details(state: App) {

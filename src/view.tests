@@ -112,7 +112,7 @@ table NameCell | keys: Str | before: Str | open: Str | close: Str | after: Str {
 
 test "every column shows a name whole, or else as much of its end as fits" {
   cell = each(NameCell.all)
-  letter = each("X", "風", "E\u{301}")
+  letter = each("X", "風", "E\u{301}", "कि", "👍🏽", "❤\u{fe0f}")
   name = units.Name.of("N{letter.repeat(each(0, 5, 9, 12, 13, 14, 19, 60))}-7")
     else panic("that's a name")
   var farm = full_farm(1)
