@@ -3,7 +3,7 @@ import sockets { FakeSignals }
 import system { FakeDisk, FakeEnv, FakeLog, FakeStdin, FakeStdout }
 import unix { FakeTerminal }
 import ./board
-import ./farms { find, full_farm }
+import ./farms { example_file, find, full_farm }
 
 with Env = FakeEnv { vars: Map(), arguments: ["farm.json"] },
   Fs, Disk, FileInfo, FileControl = FakeDisk.new(),
@@ -57,6 +57,40 @@ test "a file that isn't a board is left alone" {
   Fs.files["farm.json"] = copy "shopping list".bytes
   expect main() == 1 and Fs.files["farm.json"] == "shopping list"
   expect Log.lines.any(line => line.contains("can't read the board"))
+}
+
+fn position_a(turbine: Str) -> Text {
+  `{"rotor": {"turbine": "#", "position": "a"}}`.replace("#", turbine)
+}
+
+test "a file that breaks a rule is left alone, and the message says what to correct" {
+  run_as_written()
+  if each(false, true) { Env.arguments.push("--lifts") }
+  (start, good, bad, message): (Str, Str, Text, Str) = each(
+    (`"serial": `, `"L-0977"`, `"L-1041"`, "two blades have the serial L-1041"),
+    (
+      `12.361, "now": "yard", "planned": `,
+      `"yard"`,
+      position_a("WTG-01"),
+      "WTG-01 A holds both L-1041 and L-0977 in the plan",
+    ),
+    (
+      `12.361, "now": `,
+      `"yard"`,
+      position_a("WTG-09"),
+      "L-0977 is on WTG-09 now, but there's no such turbine",
+    ),
+    (
+      `"turbines": [`,
+      "",
+      `{"name": "WTG-01", "blade_type": "LM37", "tolerance": 60},`,
+      "two turbines have the name WTG-01",
+    ),
+  )
+  file = example_file.replace(start + good, start + bad)
+  Fs.files["farm.json"] = file
+  expect main() == 1 and Fs.files == Map.of_pairs([("farm.json", file)])
+  expect Log.lines == ["blades: can't read the board: {message}"]
 }
 
 test "it says so if there's no terminal" {
