@@ -1,6 +1,7 @@
 import io
 import system { FakeDisk }
-import ./farms { Move, full_farm, mixed_farm }
+import ./board { Blade, Turbine }
+import ./farms { Few, Move, full_farm, mixed_farm, mixed_place }
 
 with Fs, Disk, FileInfo, FileControl = FakeDisk.new()
 
@@ -31,6 +32,72 @@ test "a file that breaks a rule is refused" {
   )
   io.save(path, encode(full_farm(1)).replace(good, bad))
   expect load(path) fails json.Error { .. }
+}
+
+// A file of `mixed_farm` that someone is editing by hand.
+data Edited { turbines: List<Turbine>, blades: List<Blade> }
+
+Edited is json.Json
+
+type Edit = serial(Few, Few) | now(Move) | planned(Move) | add_turbine(Few) | drop_turbine
+type Edits = List<Edit> where it.size <= 3
+
+fn Edited.apply(edit self, change: Edit) {
+  match change {
+    :serial(blade, number) => @blades[blade].serial = "B{number}"
+    :now(step) => @blades[step.blade].now = mixed_place(step.place)
+    :planned(step) => @blades[step.blade].planned = mixed_place(step.place)
+    :add_turbine(number) => @turbines.push(farms.turbine("T{number}"))
+    :drop_turbine => _ = @turbines.pop()
+  }
+}
+
+// Every true complaint about the file.
+fn Edited.complaints(self) -> List<Text> {
+  var found = List<Text>()
+  for turbine in @turbines {
+    if @turbines.count(other => other.name == turbine.name) > 1 {
+      found.push("two turbines have the name {turbine.name}")
+    }
+  }
+
+  for index, blade in @blades {
+    if @blades.count(other => other.serial == blade.serial) > 1 {
+      found.push("two blades have the serial {blade.serial}")
+    }
+
+    for (when, places) in [
+      ("now", @blades.map(each => copy each.now)),
+      ("in the plan", @blades.map(each => copy each.planned)),
+    ] {
+      :rotor(slot) = places[index] else continue
+      if not @turbines.any(turbine => turbine.name == slot.turbine) {
+        found.push("{blade.serial} is on {slot.turbine} {when}, but there's no such turbine")
+      }
+
+      for earlier, other in @blades[..index] {
+        if places[earlier] != places[index] { continue }
+        found.push("{places[index].label()} holds both {other.serial} and {blade.serial} {when}")
+      }
+    }
+  }
+
+  found
+}
+
+test "an edited file is refused exactly if it has a mistake, and one of them is named" (
+  edits: Edits,
+) {
+  farm = mixed_farm([])
+  var file = Edited { turbines: farm.turbines, blades: farm.blades }
+  for change in edits { file.apply(change) }
+  io.save(path, json.encode(file))
+  _ = load(path) catch e {
+    expect file.complaints().has("{e}")
+    return
+  }
+
+  expect file.complaints().is_empty()
 }
 
 test "one planner doesn't overwrite another's work" {
