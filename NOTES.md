@@ -51,7 +51,9 @@ None.
 - A key that's pressed with Alt never changes the board. In a field, Alt-B, Alt-F and Alt-D work on
   words.
 - Undo goes back to the start of the session, and isn't saved.
-- A file that's damaged or breaks a rule is refused, and left as it is.
+- A file that's damaged or breaks a rule is refused with exit code 1, and left as it is. The message
+  names one mistake: a repeated serial, a repeated turbine name, a position and both of its blades,
+  or a blade and the missing turbine that it's on. The last two say whether now or in the plan.
 - If a save fails, or someone else has changed the file, the screen says NOT SAVED and the program
   keeps trying.
 - That includes a file that's replaced or deleted after the planner's last save, which is checked

@@ -110,6 +110,13 @@ cut during a save, and two planners at once. If another kind of program, such as
 the file in the instant of a save, its write can be lost. On a shared folder with no hard links,
 that can also happen to a file that it creates under a copy's name in the instant of the copy.
 
+**A refused file**
+- A mistake that's named is really among the file's turbines and blades. One is always found if a
+  serial or a turbine's name is repeated, a position holds two blades, or a blade's turbine is
+  missing.
+
+Reading those from the file, and wording the message, are only tested.
+
 ## What's checked at run time
 Entered names and figures are checked against their limits, and a file that's opened against those
 and the board's rules. Each change checks that the blade, turbine or place that it's given exists.

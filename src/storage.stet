@@ -3,6 +3,7 @@ import file_changes { Snapshot }
 import io
 import json
 import ./board { Board }
+import ./mistakes { Listing }
 
 // What the file held when this program last read or wrote it. A write that fails may still have
 // reached the file, so its bytes are kept in `unconfirmed`, to tell them from someone else's.
@@ -18,8 +19,17 @@ pub type Saved {
 // A file that's missing is an empty board. One that breaks the board's rules is refused.
 pub fn load(path: Path) -> (Board, Saved) {
   snapshot = file_changes.snapshot(path)
-  farm = if snapshot.bytes is some(bytes) { json.decode_saved<Board>(bytes) } else { Board.new() }
+  farm = if snapshot.bytes is some(bytes) { decode(bytes) } else { Board.new() }
   (farm, Saved { farm: Frozen.of(farm), snapshot })
+}
+
+// The reader only says that a rule is broken, so a file that it refuses is searched for the cause.
+fn decode(bytes: [u8]) -> Board {
+  json.decode_saved<Board>(bytes) catch e {
+    listing = json.decode_strict<Listing>(bytes) catch _ { fail e }
+    if listing.find_mistake() is some(mistake) { fail mistake }
+    fail e
+  }
 }
 
 pub fn encode(farm: Board) -> Text { json.pretty(json.encode(farm)) + "\n" }

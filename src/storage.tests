@@ -2,6 +2,7 @@ import io
 import system { FakeDisk }
 import ./board { Blade, Turbine }
 import ./farms { Few, Move, full_farm, mixed_farm, mixed_place }
+import ./mistakes { Mistake }
 
 with Fs, Disk, FileInfo, FileControl = FakeDisk.new()
 
@@ -26,9 +27,17 @@ test "a file that breaks a rule is refused" {
     (`"1B"`, `"1A"`),                        // a serial twice
     (`"position": "b"`, `"position": "a"`),  // two blades in one position
     (`"name": "T1"`, `"name": "T9"`),        // blades on a turbine that's missing
+  )
+  io.save(path, encode(full_farm(1)).replace(good, bad))
+  expect load(path) fails Mistake(_)
+}
+
+test "a file with a bad value or an unknown field is refused" {
+  (good, bad) = each(
     (`"1B"`, `"1b"`),
     (`6000.0`, `-1`),
     (`"tolerance"`, `"height": 80, "tolerance"`),  // The next save would drop this.
+    (`"turbines"`, `"turbnes"`),                   // It's no help to say that a turbine is missing.
   )
   io.save(path, encode(full_farm(1)).replace(good, bad))
   expect load(path) fails json.Error { .. }
