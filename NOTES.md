@@ -46,7 +46,8 @@ None.
   between the yard and the shop takes none, and is listed separately.
 - The lift list begins by naming every rotor that won't pass once it's carried out.
 - In the rotors, the yard, the shop and the ranked spares, a serial or a turbine's name that doesn't
-  fit its column is shown as "…" and as much of its end as fits. Its `*` or brackets stay in sight.
+  fit its column is shown as "…" and as much of its end as fits. Its `*` or brackets stay in sight,
+  unless the terminal is so narrow that the column has no room for them and the "…".
 - In the yard and the shop, the cursor keeps to its blade when a change reorders the list.
 - A key that's pressed with Alt never changes the board. In a field, Alt-B, Alt-F and Alt-D work on
   words.

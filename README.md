@@ -51,9 +51,9 @@ These hold for every call that returns. Nothing proves that the program can't pa
 - A move changes only the plan for that blade and the one that it swaps with. Adding, editing,
   deleting, marking as done and discarding change just what they name. A turbine that's renamed
   keeps its blades, with their details and positions.
+- Each of those is refused exactly when NOTES.md says so, and then changes nothing.
 - Marking a move as done always puts that blade in its planned place, and any blade that still hung
   there in the yard. It changes no blade's plan, and records no other blade as fitted.
-- Each of those is refused exactly when NOTES.md says so, and then changes nothing.
 - Every change keeps the board from before it. Undo brings that back, and redo reverses an undo.
 
 That a key or a form asks for the right change is only tested. So is that a change reaches the board
