@@ -1,7 +1,11 @@
 # Notes
 
 ## Open questions
-None.
+- Where dozens of turbines already exchange blades with each other, counting the visits for every
+  fix would take far longer than `f` and `F` are allowed. Should they wait instead? Today they
+  estimate the visits that they can't count in time, to choose among the fixes. `f` then says that
+  cheaper ones may be missing, and `F` may apply one that isn't first in `f`'s list. The figures
+  shown are still true, and a rotor that has a fix still gets one.
 
 ## Rules that must always hold
 1. Each blade is in exactly one place, and no position holds two blades, now or in the plan.
@@ -14,6 +18,12 @@ None.
 7. The planner's work is never silently lost or overwritten.
 8. Keeping an unsaved board never changes or replaces a file that already exists.
 9. Marking a move as done changes no blade's planned place, and records no other blade as fitted.
+10. An ordinary save only goes to the file that was opened.
+11. Every rotor that a fix changes passes afterward, so neither `f` nor `F` makes a passing rotor
+    fail. Neither changes where any blade is now.
+12. The imbalances and extra crane work shown for a fix are exactly what applying it gives.
+13. A rotor is said to have no fix only if it has none of the three kinds, and after `F` no rotor has
+    one left.
 
 ## Other rules
 - A balance point is measured from the rotor's axis. A figure measured from the blade's root needs
@@ -42,12 +52,18 @@ None.
   include the blade that it would replace. Its extra crane work counts only itself.
 - Spares are compared by the figure that's shown, so those within the same 0.1 kg·m tie. Of those,
   the one that already hangs there is first, and then those on the ground.
+- A fix's yard blades are also compared by the figure that's shown. Of choices that tie, it takes
+  the lowest total of 0 for a blade that already hangs in its position, 1 for one on the ground and 2
+  for one that hangs elsewhere. Then it takes the blade that was entered first for A, then B, then C.
+- Of fixes that tie in visits, lifts and imbalance, spares come first, in the order A, B, C, AB, AC,
+  BC, ABC. The rest go by this rotor's position, then the other rotor's row, then its position, with
+  a swap before a chain.
 - A lift is one removal or one fitting, so moving a blade between positions takes two. A move
   between the yard and the shop takes none, and is listed separately.
 - The lift list begins by naming every rotor that won't pass once it's carried out.
-- In the rotors, the yard, the shop and the ranked spares, a serial or a turbine's name that doesn't
-  fit its column is shown as "…" and as much of its end as fits. Its `*` or brackets stay in sight,
-  unless the terminal is so narrow that the column has no room for them and the "…".
+- In the rotors, the yard, the shop, the ranked spares and the fixes, a serial or a turbine's name
+  that doesn't fit its column is shown as "…" and as much of its end as fits. Its `*` or brackets stay
+  in sight, unless the terminal is so narrow that the column has no room for them and the "…".
 - In the yard and the shop, the cursor keeps to its blade when a change reorders the list.
 - A key that's pressed with Alt never changes the board. In a field, Alt-B, Alt-F and Alt-D work on
   words.
