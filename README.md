@@ -43,6 +43,9 @@ free. If there are several, go by their dates. A copy opens like any board, and 
 delete it. If it can't be written either, as on a full disk, the board is printed, so quit with `q`
 if you can.
 
+To write that copy, the program's limits in package.stet let it edit any file that you can, since no
+narrower limit names a file beside yours. "Saving" below says what it really writes.
+
 ## What's proved
 These hold for every call that returns. Nothing proves that the program can't panic or hang.
 
@@ -94,6 +97,8 @@ Drawing and wording them is only tested. Tests read the screen against its board
 keys, and follow the printed list on generated plans and on a farm of 1,000 turbines.
 
 **Saving**
+- An ordinary save only goes to the file that was opened, and the only file that's opened is the one
+  that you named.
 - A save writes only the board, and asks to replace just the bytes that this program last read or
   tried to write.
 - A save only succeeds if that write did, or it has just read the same board from the file, or

@@ -35,6 +35,12 @@ claim never uses files except [
 claim never uses file_changes.Snapshot.replace_if_unchanged except [Saved.update]
 claim never uses io.save_new except [storage.keep_copy]
 
+// **Only FILE is saved to.** A `Saved` can only come from `load`, and only writes to the file that
+// was loaded.
+claim before storage.load(path) {
+  any cli.read<Options>(_, _, _, _, _) returned options { path == options.file.path() }
+}
+
 // A copy is always named after FILE.
 claim before storage.keep_copy(path, _) {
   any cli.read<Options>(_, _, _, _, _) returned options { path == options.file.path() }
@@ -52,20 +58,18 @@ const check_interval = 2s
 type State { screen: Screen, saved: Saved, save_problem: Text = "" }
 
 // A save that fails is tried again, and the screen says so until one succeeds.
-fn autosave(edit state: State, path: Path) {
+fn autosave(edit state: State) {
   is_saved = state.saved.holds(state.screen.app.survey.farm)
   if ui.every("save", if is_saved { check_interval } else { save_interval }) {
     state.save_problem = ""
-    state.saved.update(path, state.screen.app.survey.farm) catch e {
-      state.save_problem = e.unquoted()
-    }
+    state.saved.update(state.screen.app.survey.farm) catch e { state.save_problem = e.unquoted() }
   }
 
   if state.save_problem.is_empty() { return }
 
   // A terminal that's closed shows no message, so this says in advance where the copy will be.
   warning = "NOT SAVED: {state.save_problem}\n"
-    + "If you leave, look in {storage.copy_path(path, 1)}, or the next free number."
+    + "If you leave, look in {storage.copy_path(state.saved.path, 1)}, or the next free number."
 
   // The first makes room. The second floats over it, so that no dialog or short screen can hide it.
   ui.text(warning)
@@ -73,12 +77,12 @@ fn autosave(edit state: State, path: Path) {
 }
 
 // Takes over the terminal, runs the view until it ends, and then puts the terminal back.
-fn run_on_screen(edit state: State, path: Path) -> ui.Ending {
+fn run_on_screen(edit state: State) -> ui.Ending {
   options = ui.Options { theme: view.theme, uses_mouse: false }
   (ending, received) = terminal.full_screen(time_to_stop, screen => with ScreenIo = screen.io() {
     ui.run(edit state, options, (edit draft, edit provider) => with ui.View = edit provider {
       view.show(edit draft.screen)
-      autosave(edit draft, path)
+      autosave(edit draft)
     })
   })
 
@@ -95,12 +99,12 @@ table exit_code(ending: ui.Ending) -> u8 {
 // Returns whether the board is in its own file. If it isn't, this says where it is.
 fn save_at_end(edit saved: Saved, path: Path, farm: Board) -> Bool {
   // **Never lost.** The board is saved, or else copied, or else printed, and only one of those.
-  claim result == (Saved.update(_, path, farm) returned _)
+  claim result == (Saved.update(_, farm) returned _)
   claim (storage.keep_copy called) == not result
   claim (Console.print called) == not (result or storage.keep_copy(path, farm) returned _)
   claim before Console.print(printed) { printed == storage.encode(farm) }
 
-  saved.update(path, farm) catch problem {
+  saved.update(farm) catch problem {
     kept = storage.keep_copy(path, farm) catch e {
       Console.print(storage.encode(farm))
       Log.line("blades: can't keep a copy of the board: {e}")
@@ -129,7 +133,7 @@ fn main() -> u8 {
   }
 
   var state = State { screen: Screen { app: App.new(farm) }, saved }
-  code = exit_code(run_on_screen(edit state, path)) catch e {
+  code = exit_code(run_on_screen(edit state)) catch e {
     io.report(1, "blades: can't use the terminal: {e}")
   }
 

@@ -28,6 +28,20 @@ test "q saves and quits, and the terminal is put back" {
   expect Stdout.out.contains("2 of 2") and saved_place("1A") == :yard
 }
 
+test "each save goes to the file that was opened, and to no other" {
+  start_with_a_farm()
+  Env.arguments = ["north.json"]
+  Fs.files["north.json"] = storage.encode(full_farm(1)).into_bytes()
+  var changed = full_farm(1), expected = copy Fs.files
+  changed.move(0, :shop)
+  expected["north.json"] = storage.encode(changed).into_bytes()
+
+  // The first move is saved by the timer, and the second at the end.
+  Stdin.after(1s, "y")
+  Stdin.after(2s, "\trq")
+  expect main() == 0 and Fs.files == expected
+}
+
 test "Ctrl-C isn't a success, but it saves" {
   start_with_a_farm()
   Stdin.after(1s, "r\x03")

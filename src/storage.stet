@@ -9,18 +9,23 @@ import ./mistakes { Listing }
 // reached the file, so its bytes are kept in `unconfirmed`, to tell them from someone else's.
 // Until a write succeeds, `farm` can only be the board that was opened.
 pub type Saved {
+  pub readonly path: Path,
   farm: Frozen<Board>?,
   snapshot: Snapshot,
   unconfirmed: List<u8>? = none,
   has_written: Bool = false,
 }
   claim if @has_written and @farm is some(kept) { @snapshot.bytes == encode(kept.value).bytes }
+  // **One file.** It keeps to the file that it was loaded from.
+  claim every method { @path == old @path }
 
 // A file that's missing is an empty board. One that breaks the board's rules is refused.
 pub fn load(path: Path) -> (Board, Saved) {
+  claim if succeeds { result.1.path == path }
+
   snapshot = file_changes.snapshot(path)
   farm = if snapshot.bytes is some(bytes) { decode(bytes) } else { Board.new() }
-  (farm, Saved { farm: Frozen.of(farm), snapshot })
+  (farm, Saved { path, farm: Frozen.of(farm), snapshot })
 }
 
 // The reader only says that a rule is broken, so a file that it refuses is searched for the cause.
@@ -41,11 +46,11 @@ pub fn Saved.holds(self, farm: Board) -> Bool {
 }
 
 // Fails with `changed` if someone else has written the file, so that their work isn't overwritten.
-pub fn Saved.update(edit self, path: Path, farm: Board) {
+pub fn Saved.update(edit self, farm: Board) {
   // **Only this board.** That's all that it writes, and only over bytes that it has read or
   // written.
   claim before Snapshot.replace_if_unchanged(seen, to, written) {
-    to == path
+    to == old @path
       and written == encode(farm).bytes
       and (seen.bytes == (old @snapshot).bytes
         or (seen.bytes is not none and seen.bytes == old @unconfirmed))
@@ -57,7 +62,7 @@ pub fn Saved.update(edit self, path: Path, farm: Board) {
     @holds(farm)
       and (Snapshot.replace_if_unchanged returned _
         or (any file_changes.snapshot(from) returned found {
-          from == path and found.bytes == encode(farm).bytes
+          from == @path and found.bytes == encode(farm).bytes
         })
         or (not old @has_written and old @farm is some(kept) and kept.value == farm))
   }
@@ -70,7 +75,7 @@ pub fn Saved.update(edit self, path: Path, farm: Board) {
   // since. So nothing counts as saved until the file has been read again.
   if @has_written or @unconfirmed is not none {
     kept = @farm.take()
-    current = file_changes.snapshot(path)
+    current = file_changes.snapshot(@path)
     if @unconfirmed.take() is some(tried) and current.bytes == tried {
       @snapshot = current
     } else if current.bytes == @snapshot.bytes or not @has_written {
@@ -81,8 +86,13 @@ pub fn Saved.update(edit self, path: Path, farm: Board) {
   if @holds(farm) { return }
   bytes = encode(farm).into_bytes()
   @unconfirmed = bytes
-  @snapshot.replace_if_unchanged(path, bytes)
-  self = Saved { farm: Frozen.of(farm), snapshot: Snapshot { bytes }, has_written: true }
+  @snapshot.replace_if_unchanged(@path, bytes)
+  self = Saved {
+    path: @path,
+    farm: Frozen.of(farm),
+    snapshot: Snapshot { bytes },
+    has_written: true,
+  }
 }
 
 pub fn copy_path(path: Path, number: Int) -> Path { "{path}.unsaved-{number}" }

@@ -12,13 +12,13 @@ fn opened() -> Saved { load(path).1 }
 
 test "a missing file is an empty board, and isn't created until there's a change" {
   var saved = opened()
-  saved.update(path, Board.new())
+  saved.update(Board.new())
   expect load(path).0 == Board.new() and not io.exists(path)
 }
 
 test "a board and its plan are read back as they were saved" (moves: List<Move>) {
   var saved = opened()
-  saved.update(path, mixed_farm(moves))
+  saved.update(mixed_farm(moves))
   expect saved.holds(mixed_farm(moves)) and load(path).0 == mixed_farm(moves)
 }
 
@@ -111,9 +111,9 @@ test "an edited file is refused exactly if it has a mistake, and one of them is 
 
 test "one planner doesn't overwrite another's work" {
   var first = opened(), second = opened()
-  first.update(path, full_farm(1))
+  first.update(full_farm(1))
   for _ in 0..2 {
-    expect second.update(path, full_farm(2)) fails io.Error { reason: :changed, .. }
+    expect second.update(full_farm(2)) fails io.Error { reason: :changed, .. }
   }
 
   expect load(path).0 == full_farm(1) and not second.holds(full_farm(2))
@@ -121,15 +121,15 @@ test "one planner doesn't overwrite another's work" {
 
 test "saving recovers once the disk does, whichever earlier saves reached it" {
   var saved = opened()
-  saved.update(path, full_farm(1))
+  saved.update(full_farm(1))
   simulate(
     () => for count in [2, 3] {
-      saved.update(path, full_farm(count)) catch _ {}
+      saved.update(full_farm(count)) catch _ {}
     }
   )
 
   last = full_farm(each(1, 3, 4))
-  saved.update(path, last)
+  saved.update(last)
   expect load(path).0 == last
 }
 
@@ -149,7 +149,7 @@ test "whatever happens to the file, a save succeeds only if it has the planner's
       :deleted => io.remove(path)
       :save(count) => {
         (farm, before) = (full_farm(count), on_disk())
-        saved.update(path, farm) catch e {
+        saved.update(farm) catch e {
           expect e.reason is :changed and before != own and on_disk() == before
           continue
         }
@@ -165,8 +165,8 @@ test "whatever happens to the file, a save succeeds only if it has the planner's
 
 test "someone who only looks at a board isn't warned when another planner saves it" {
   var reader = opened(), writer = opened()
-  writer.update(path, full_farm(1))
-  reader.update(path, Board.new())
+  writer.update(full_farm(1))
+  reader.update(Board.new())
   expect load(path).0 == full_farm(1)
 }
 
