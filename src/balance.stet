@@ -41,14 +41,18 @@ pub spec fn is_within(a: Int, b: Int, c: Int, tenths: Int) -> Bool {
   tenths >= 0 and doubled_net_squared(a, b, c) <= (2000 * tenths) * (2000 * tenths)
 }
 
+fn net_squared(a: StaticMoment, b: StaticMoment, c: StaticMoment) -> i128 {
+  x = i128(b - a)
+  y = i128(c - a)
+  x * x - x * y + y * y
+}
+
 // Returns the net moment, rounded up to 0.1 kg·m. So it's within a tolerance exactly when the
 // unrounded figure is.
 pub fn imbalance(a: StaticMoment, b: StaticMoment, c: StaticMoment) -> KilogramMetres {
   claim is_within(a, b, c, result.units) and not is_within(a, b, c, result.units - 1)
 
-  x = i128(b - a)
-  y = i128(c - a)
-  squared = x * x - x * y + y * y
+  squared = net_squared(a, b, c)
 
   // There's no square root for an i128, so this bisects.
   var too_small = -1, enough = 20_000_000_000
@@ -67,9 +71,30 @@ pub fn imbalance(a: StaticMoment, b: StaticMoment, c: StaticMoment) -> KilogramM
   KilogramMetres.units(enough)
 }
 
+// Whether the imbalance is at most this many tenths of a kg·m. It's far quicker than the figure.
+pub fn is_balanced(a: StaticMoment, b: StaticMoment, c: StaticMoment, tenths: Int) -> Bool {
+  claim result == is_within(a, b, c, tenths)
+
+  length = i128(tenths * step)
+  tenths >= 0 and net_squared(a, b, c) <= length * length
+}
+
+// It's false only if no third blade could bring these two within that many tenths of a kg·m.
+pub fn could_match(a: StaticMoment, b: StaticMoment, tenths: Int) -> Bool {
+  claim result or every c: StaticMoment { not is_within(a, b, c, tenths) }
+
+  prove every c: StaticMoment {
+    if is_within(a, b, c, tenths) { (a - b).abs() <= 1155 * tenths }
+  } by {
+    no_odd_one_out(a, b, c, tenths)
+  }
+
+  (a - b).abs() <= 1155 * tenths
+}
+
 pub spec fn moment_of(blade: Blade) -> Int { blade.mass.units * blade.balance_point.units }
 
-spec fn is_good_set(turbine: Turbine, a: Blade, b: Blade, c: Blade) -> Bool {
+pub spec fn is_good_set(turbine: Turbine, a: Blade, b: Blade, c: Blade) -> Bool {
   a.blade_type == turbine.blade_type
     and b.blade_type == turbine.blade_type
     and c.blade_type == turbine.blade_type

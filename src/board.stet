@@ -24,6 +24,9 @@ pub data Blade {
   planned: Place,
 }
 
+// A blade for each position of a rotor, as indexes into the board's.
+pub data BladeSet { a: Size, b: Size, c: Size }
+
 pub type Board { pub readonly turbines: List<Turbine> = [], pub readonly blades: List<Blade> = [] }
   // **One place.** A blade has one record, so it has one place now and one in the plan.
   // allow(slow-guard): it's tested once, when one farm's file is opened.
@@ -78,6 +81,19 @@ pub fn Place.label(self) -> Text {
     :shop => "the repair shop"
     :rotor(slot) => "{slot.turbine} {slot.position.letter}"
   }
+}
+
+pub fn BladeSet.at(self, position: Position) -> Size {
+  match position {
+    :a => @a
+    :b => @b
+    :c => @c
+  }
+}
+
+// Whether these are three different blades, on a board that has this many.
+pub fn BladeSet.is_among(self, count: Size) -> Bool {
+  @a < count and @b < count and @c < count and @a != @b and @a != @c and @b != @c
 }
 
 // Returns the index of the first blade that the plan puts in that place.

@@ -206,7 +206,7 @@ fn shortfall(rotor: Rotor) -> Int {
 
 // Breaks a tie. A blade that already hangs there needs no lift, and one on the ground doesn't have
 // to wait for another turbine.
-fn effort(blade: Blade, target: Place) -> Int {
+pub fn effort(blade: Blade, target: Place) -> Int {
   if blade.now == target { 0 } else if blade.now is :rotor(_) { 2 } else { 1 }
 }
 
