@@ -174,6 +174,32 @@ pub fn Board.move(edit self, index: Size, to: Place) {
   @blades[index].planned = to
 }
 
+// Where the plan has a blade once this turbine has been given that set.
+pub spec fn place_after_refit(blade: Blade, index: Int, turbine: Turbine, set: BladeSet) -> Place {
+  if index == set.a { return turbine.place(:a) }
+  if index == set.b { return turbine.place(:b) }
+  if index == set.c { return turbine.place(:c) }
+  if blade.planned.is_on(turbine) { :yard } else { blade.planned }
+}
+
+// Plans for a turbine to have these three blades. Any others that it had go to the yard.
+pub fn Board.refit(edit self, row: Size, set: BladeSet) {
+  require row < @turbines.size, set.is_among(@blades.size)
+
+  claim @turbines == old @turbines and @blades.size == old @blades.size
+  claim every i, before in old @blades {
+    @blades[i] == Blade { ..before, planned: place_after_refit(before, i, @turbines[row], set) }
+  }
+
+  for edit blade in @blades {
+    if blade.planned.is_on(@turbines[row]) { blade.planned = :yard }
+  }
+
+  @blades[set.a].planned = @turbines[row].place(:a)
+  @blades[set.b].planned = @turbines[row].place(:b)
+  @blades[set.c].planned = @turbines[row].place(:c)
+}
+
 // Corrects a blade's details, as after it's weighed again. It stays where it is.
 pub fn Board.revise_blade(edit self, index: Size, revised: Blade) {
   require index < @blades.size

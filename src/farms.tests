@@ -1,7 +1,8 @@
 // Boards for the other tests to work on.
 import json
+import random
 import ./board { Blade, Board, Place, Position, Slot, Turbine }
-import ./units { Mass, Name }
+import ./units { Mass, Name, Tolerance }
 
 pub const example_file: [u8] = embed "../examples/farm.json"
 
@@ -61,4 +62,57 @@ pub fn mixed_farm(moves: [Move]) -> Board {
 
   for step in moves { farm.move(step.blade, mixed_place(step.place)) }
   farm
+}
+
+// Turbines T1, T2 and so on with blades of these masses from A onward, and spares S1, S2 and so on.
+pub fn farm_of(rotors: [List<Mass>], spares: [Mass]) -> Board {
+  var farm = Board.new()
+  for row, masses in rotors {
+    name: Name = "T{row + 1}"
+    farm.add_turbine(Turbine { ..turbine(name), tolerance: 60 })
+    for at, mass in masses {
+      position = Position.all[at]
+      farm.add_blade(blade("{row + 1}{position.letter}", mass, slot(name, position)))
+    }
+  }
+
+  for at, mass in spares { farm.add_blade(blade("S{at + 1}", mass, :yard)) }
+  farm
+}
+
+// T1 has one fix of each kind. W1 and R1 would suit it best, if they could be used.
+pub fn farm_with_each_fix() -> Board {
+  var farm = farm_of([[6000, 6000, 6100], [6100, 6100, 6002], [6004, 6008, 6008]], [6005, 6010])
+  farm.add_blade(Blade { ..blade("W1", 6000, :yard), blade_type: "V90" })
+  farm.add_blade(blade("R1", 6000, :shop))
+  farm
+}
+
+// Up to six turbines with a plan under way. Some have gaps or wrong types, and many masses tie.
+pub fn random_farm(seed: u64) -> Board {
+  var rng = random.new(seed), farm = Board.new(), places: List<Place> = [:shop]
+  places.grow_by(rng.below(6), :yard)
+  for number in 1..=1 + rng.below(6) {
+    name: Name = "T{number}"
+    tolerance = Tolerance.units(100 * rng.below(8))
+    farm.add_turbine(Turbine { name, blade_type: random_type(edit rng), tolerance })
+    for position in Position.all { places.push(slot(name, position)) }
+  }
+
+  rng.shuffle(edit places)
+  for number, place in places {
+    if number > 0 and rng.below(12) == 0 { continue }
+    mass = Mass.units(60_000 + 10 * rng.below(8))
+    farm.add_blade(Blade { ..blade("B{number}", mass, place), blade_type: random_type(edit rng) })
+  }
+
+  for _ in 0..rng.below(places.size) {
+    farm.move(rng.below(farm.blades.size), places[rng.below(places.size)])
+  }
+
+  farm
+}
+
+fn random_type(edit rng: random.Rng) -> Name {
+  if rng.below(15) == 0 { "V90" } else { "LM37" }
 }

@@ -1,0 +1,81 @@
+// The ways to make a rotor pass.
+import ./balance
+import ./board { BladeSet, Board, Place, Position, Turbine }
+import ./refits { Refit, Sources, Stock, comes_from, is_sound, would_pass }
+
+pub table Kind | label: Str {
+  spares       | "Spares"
+  swap         | "Swap"
+  chain        | "Chain"
+}
+
+// `here` is the rotor that's being fixed, and `there` the other one in a swap or a chain.
+pub data Fix { kind: Kind, here: Refit, there: Refit? = none }
+
+pub fn passes(farm: Board, row: Size) -> Bool {
+  farm.turbines.get(row) is some(turbine) and balance.judge(farm, turbine).verdict is :passes
+}
+
+// The positions that spares can fill, in the order that settles ties.
+const spare_positions: List<List<Position>> = [
+  [:a],
+  [:b],
+  [:c],
+  [:a, :b],
+  [:a, :c],
+  [:b, :c],
+  [:a, :b, :c],
+]
+
+// Returns one fix for each kind and choice of positions that has any, in the order that settles
+// ties.
+pub fn find(stock: Stock, row: Size) -> List<Fix> {
+  var found = List<Fix>()
+  for positions in spare_positions {
+    here = refill(stock, row, positions, :yard) else continue
+    found.push(Fix { kind: :spares, here })
+  }
+
+  for position in Position.all {
+    for other in 0..stock.farm.turbines.size {
+      if other == row { continue }
+      for theirs in Position.all { found.append(trades(stock, row, position, other, theirs)) }
+    }
+  }
+
+  found
+}
+
+// The swap and the chain that bring the other rotor's blade from `theirs` to this position.
+fn trades(stock: Stock, row: Size, position: Position, other: Size, theirs: Position) -> List<Fix> {
+  turbines = stock.farm.turbines
+  here = refill(stock, row, [position], turbines[other].place(theirs)) else return []
+  var found = List<Fix>()
+  if refill(stock, other, [theirs], turbines[row].place(position)) is some(there) {
+    found.push(Fix { kind: :swap, here, there })
+  }
+
+  if refill(stock, other, [theirs], :yard) is some(there) {
+    found.push(Fix { kind: :chain, here, there })
+  }
+
+  found
+}
+
+// Fills these positions from `source`, and leaves the rotor's other blades where they are.
+fn refill(stock: Stock, row: Size, positions: [Position], source: Place) -> Refit? {
+  turbine = stock.farm.turbines[row]
+  stock.best_refit(row, Sources {
+    a: if positions.has(:a) { source } else { turbine.place(:a) },
+    b: if positions.has(:b) { source } else { turbine.place(:b) },
+    c: if positions.has(:c) { source } else { turbine.place(:c) },
+  })
+}
+
+// In a swap, this rotor's old blade passes through the yard on its way to the other.
+pub fn Fix.applied_to(self, farm: Board) -> Board {
+  var after = copy farm
+  after.refit(@here.row, @here.set)
+  if @there is some(there) { after.refit(there.row, there.set) }
+  after
+}
