@@ -144,3 +144,83 @@ fn bypass(transfers: [Transfer], turbine: Int) -> List<Transfer> {
 
   joined.keys()
 }
+
+// Counts the second visits that a route needs, for many plans that differ only a little. They share
+// one allowance of effort, and a tangle that several of them have is searched once.
+pub type ReturnCounter {
+  turbine_count: Size,
+  effort_left: Int,
+  known: Map<List<Transfer>, Size> = Map(),
+}
+
+pub fn ReturnCounter.new(turbine_count: Size, effort: Int) -> ReturnCounter {
+  ReturnCounter { turbine_count, effort_left: effort }
+}
+
+// Returns none from the time that the effort runs out, or that any search is cut short.
+pub fn ReturnCounter.count(edit self, transfers: [Transfer]) -> Int? {
+  if @effort_left <= 0 { return none }
+  var rest = transfers.filter(((from, to)) => from != to), returns = 0
+  while not rest.is_empty() {
+    size_before = rest.size
+    for _ in 0..2 { returns += simplify_and_reverse(@turbine_count, edit rest) }
+    if rest.size == size_before { break }
+  }
+
+  @effort_left -= rest.size
+  for tangle in tangles(Set.of(rest).keys().sorted()) { returns += try @count_in_tangle(tangle) }
+  returns
+}
+
+fn ReturnCounter.count_in_tangle(edit self, tangle: [Transfer]) -> Size? {
+  if @known.get(tangle) is some(returns) { return returns }
+  var search = Search { effort_left: usual_effort }
+  returns = search.break_cycles(tangle).size
+  if not search.is_exact {
+    @effort_left = 0
+    return none
+  }
+
+  @effort_left -= usual_effort - search.effort_left
+  @known[tangle] = returns
+  returns
+}
+
+type Donors = nobody | only(Int) | several
+
+// Takes the steps of `break_tangle` that need no search, for all the turbines at once, and returns
+// how many second visits that settles. Reversing the transfers keeps their cycles, and has the next
+// call do for recipients what this one does for donors.
+fn simplify_and_reverse(turbine_count: Size, edit transfers: List<Transfer>) -> Int {
+  var is_looped = List.filled(turbine_count, false)
+  for (from, to) in transfers {
+    if from == to { is_looped[to] = true }
+  }
+
+  transfers.retain(((from, to)) => not is_looped[from] and not is_looped[to])
+
+  var donors = List.filled(turbine_count, Donors.nobody)
+  for (from, to) in transfers {
+    donors[to] = if donors[to] is :nobody or donors[to] == :only(from) {
+      :only(from)
+    } else {
+      :several
+    }
+  }
+
+  // A turbine with one donor is merged into it. The last transfer of a ring is left as a loop.
+  var merged_into = List.filled_by(turbine_count, turbine => Int(turbine))
+  for turbine, found in donors {
+    if found is :only(donor) { merged_into[turbine] = survivor(merged_into, donor) }
+  }
+
+  transfers.retain(((from, to)) => donors[from] is not :nobody and merged_into[to] == to)
+  for edit transfer in transfers { transfer = (transfer.1, survivor(merged_into, transfer.0)) }
+  is_looped.count(each => each)
+}
+
+fn survivor(merged_into: [Int], turbine: Int) -> Int {
+  var found = turbine
+  while merged_into[found] != found { found = merged_into[found] }
+  found
+}

@@ -69,3 +69,36 @@ test "a search that's cut short says so, and its route is still workable" {
   expect_workable(route, transfers)
   expect not route.is_shortest
 }
+
+type MediumFarm = Int where 1 <= it <= 20
+
+test "the second visits that are counted are those of the route, as a plan grows" (
+  turbine_count: MediumFarm,
+  seed: u64,
+) {
+  var rng = random.new(seed), transfers = shuffled_farm(turbine_count, seed)
+  rng.shuffle(edit transfers)
+  var counter = ReturnCounter.new(turbine_count, Int.max_value())
+  for size in 0..=transfers.size {
+    visits = visit_count(find(turbine_count, transfers[..size]))
+    expect counter.count(transfers[..size]) == visits - turbine_count
+  }
+}
+
+test "swaps and rings are counted with no effort, however many turbines they join" {
+  var counter = ReturnCounter.new(200, 1)
+  ring = List.filled_by(200, turbine => (Int(turbine), (turbine + 1) % 200))
+  expect counter.count(ring) == 1
+  expect counter.count(ring[1..].flat_map(((from, to)) => [(from, to), (to, from)])) == 100
+  expect counter.count([]) == 0
+}
+
+test "a counter gives up for good when its effort is spent, or a search is cut short" {
+  var counter = ReturnCounter.new(20, 1)
+  expect counter.count(shuffled_farm(20, 1)) is not none
+  expect counter.count([]) is none
+
+  counter = ReturnCounter.new(60, Int.max_value())
+  expect counter.count(shuffled_farm(60, 1)) is none
+  expect counter.count([]) is none
+}
