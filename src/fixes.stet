@@ -12,6 +12,10 @@ pub table Kind | label: Str {
 // `here` is the rotor that's being fixed, and `there` the other one in a swap or a chain.
 pub data Fix { kind: Kind, here: Refit, there: Refit? = none }
 
+pub fn Fix.refits(self) -> List<Refit> {
+  if @there is some(there) { [@here, there] } else { [@here] }
+}
+
 pub fn passes(farm: Board, row: Size) -> Bool {
   farm.turbines.get(row) is some(turbine) and balance.judge(farm, turbine).verdict is :passes
 }
