@@ -116,3 +116,14 @@ pub fn random_farm(seed: u64) -> Board {
 fn random_type(edit rng: random.Rng) -> Name {
   if rng.below(15) == 0 { "V90" } else { "LM37" }
 }
+
+// All the blades change places, which is too tangled to find the fewest visits. T1 has a heavy
+// blade at A, and there's one spare.
+pub fn tangled_farm() -> Board {
+  var rng = random.new(1), farm = full_farm(50)
+  for index in 0..150 { farm.move(index, farm.blades[rng.below(150)].now) }
+  heavy = farm.find_planned(slot("T1", :a)) else panic("swaps leave no gap")
+  farm.revise_blade(heavy, Blade { ..farm.blades[heavy], mass: 6100 })
+  farm.add_blade(blade("S1", 6000, :yard))
+  farm
+}

@@ -2,6 +2,7 @@
 import ./balance
 import ./board { BladeSet, Board, Place, Position, Turbine }
 import ./refits { Refit, Sources, Stock, comes_from, is_sound, would_pass }
+import ./units { KilogramMetres }
 
 pub table Kind | label: Str {
   spares       | "Spares"
@@ -14,6 +15,10 @@ pub data Fix { kind: Kind, here: Refit, there: Refit? = none }
 
 pub fn Fix.refits(self) -> List<Refit> {
   if @there is some(there) { [@here, there] } else { [@here] }
+}
+
+pub fn Fix.higher_imbalance(self) -> KilogramMetres {
+  if @there is some(there) { max(@here.imbalance, there.imbalance) } else { @here.imbalance }
 }
 
 pub fn passes(farm: Board, row: Size) -> Bool {

@@ -1,6 +1,5 @@
 import ./farms { farm_with_each_fix, random_farm }
 import ./trials { Trial }
-import ./units
 
 test "spares, a swap and a chain each send the right blades to the right places" {
   farm = farm_with_each_fix()
@@ -21,7 +20,7 @@ test "the fixes are those that trying every move finds" (seed: u64) {
   farm = random_farm(seed)
   for row in 0..farm.turbines.size {
     found = find(Stock.new(farm), row).map(fix => {
-      var imbalances: List<units.KilogramMetres> = [fix.here.imbalance]
+      var imbalances: List<KilogramMetres> = [fix.here.imbalance]
       if fix.there is some(there) { imbalances.push(there.imbalance) }
       Trial { kind: fix.kind, after: fix.applied_to(farm), imbalances }
     })

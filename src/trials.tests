@@ -3,6 +3,7 @@ import ./balance
 import ./board { Board, Place, Position, Turbine }
 import ./fixes { Kind }
 import ./units { KilogramMetres }
+import ./lifts
 
 // `imbalances` has the fixed rotor's, and then any other's.
 pub data Trial { kind: Kind, after: Board, imbalances: List<KilogramMetres> }
@@ -76,4 +77,19 @@ pub fn all(farm: Board, row: Size) -> List<Trial> {
   }
 
   tried.filter_map(trial => trial)
+}
+
+// The fixes of a rotor that doesn't pass, best first.
+pub fn ranked(farm: Board, row: Size) -> List<Trial> {
+  if passing_figure(farm, farm.turbines[row]) is not none { return [] }
+  priced = all(farm, row).map(trial => (lifts.plan(trial.after).work(), copy trial))
+  priced
+    .sorted_by(
+      ((work, trial)) => (
+        work.visits,
+        work.lifts,
+        trial.imbalances.max() else panic("it has a rotor"),
+      )
+    )
+    .map(((_, trial)) => copy trial)
 }
