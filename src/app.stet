@@ -1,5 +1,6 @@
 // The state of the interface, and what the planner can do to it. Nothing here uses the terminal.
 import ./board { Blade, Board, Place, Position, Refusal, Turbine }
+import ./fixes { Fix }
 import ./survey { Survey }
 import ./wording
 
@@ -208,6 +209,11 @@ pub fn App.move(edit self, blade: Size, to: Place) {
 
   // allow(slow-guard): it passes over the turbines once for a key.
   @change_or_warn(done, (edit farm) => farm.move(blade, to))
+}
+
+pub fn App.apply_fix(edit self, fix: Fix) {
+  done = "Planned a fix for {@survey.farm.turbines[fix.here.row].name}. Press u to undo."
+  @change_or_warn(done, (edit farm) => farm = fix.applied_to(farm))
 }
 
 pub fn App.send_to(edit self, place: Place) {

@@ -88,6 +88,13 @@ pub fn farm_with_each_fix() -> Board {
   farm
 }
 
+// T1 has a gap, and a chain would leave 50.0 on T2, which has this tolerance.
+pub fn farm_with_one_chain(tolerance: Tolerance) -> Board {
+  var farm = farm_of([[6000, 6000], [6005, 6008, 6008]], [6013])
+  farm.revise_turbine(1, Turbine { ..turbine("T2"), tolerance })
+  farm
+}
+
 // Up to six turbines with a plan under way. Some have gaps or wrong types, and many masses tie.
 pub fn random_farm(seed: u64) -> Board {
   var rng = random.new(seed), farm = Board.new(), places: List<Place> = [:shop]

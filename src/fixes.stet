@@ -1,6 +1,6 @@
 // The ways to make a rotor pass.
 import ./balance
-import ./board { BladeSet, Board, Place, Position, Turbine }
+import ./board { Blade, BladeSet, Board, Place, Position, Turbine }
 import ./refits { Refit, Sources, Stock, comes_from, is_sound, would_pass }
 import ./units { KilogramMetres }
 
@@ -87,4 +87,22 @@ pub fn Fix.applied_to(self, farm: Board) -> Board {
   after.refit(@here.row, @here.set)
   if @there is some(there) { after.refit(there.row, there.set) }
   after
+}
+
+// The positions on the fixed rotor that get another blade.
+pub fn Fix.positions(self, farm: Board) -> List<Position> {
+  turbine = farm.turbines[@here.row]
+  Position.all.filter(
+    position => farm.blades[@here.set.at(position)].planned != turbine.place(position)
+  )
+}
+
+// The blades whose plan it changes, with their new places.
+pub fn Fix.moved_blades(self, farm: Board) -> List<Blade> {
+  var moved = List<Blade>()
+  for index, blade in @applied_to(farm).blades {
+    if blade.planned != farm.blades[index].planned { moved.push(blade) }
+  }
+
+  moved
 }

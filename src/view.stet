@@ -5,6 +5,7 @@ import ./app { App, Cursor, Notice, Pane }
 import ./balance
 import ./board { Position }
 import ./cells
+import ./fix_list { FixList }
 import ./forms { Form }
 import ./picker { Picker }
 import ./report
@@ -35,6 +36,7 @@ const key_list: List<(Text, Text)> = [
   ("Space", "pick a blade up, then put it down or swap it"),
   ("Esc", "let go of the blade"),
   ("Enter", "rank the yard's spares for this position"),
+  ("f", "list the fixes for this rotor"),
   ("y, r", "send the blade to the yard, or the repair shop"),
   ("l", "show the lift list"),
   ("t, b", "add a turbine, or a blade that's in this place now"),
@@ -46,7 +48,24 @@ const key_list: List<(Text, Text)> = [
   ("q", "quit (changes are saved as you go)"),
 ]
 
-pub type Dialog = form(Form) | spares(Picker) | lift_list(Frozen<List<report.Line>>) | help
+const main_keys: List<(Text, Text)> = [
+  ("space", "move"),
+  ("enter", "spares"),
+  ("f", "fixes"),
+  ("l", "lifts"),
+  ("u", "undo"),
+  ("t", "turbine"),
+  ("b", "blade"),
+  ("?", "help"),
+  ("q", "quit"),
+]
+
+pub type Dialog =
+  | form(Form)
+  | spares(Picker)
+  | fixes(FixList)
+  | lift_list(Frozen<List<report.Line>>)
+  | help
 
 pub data Screen { app: App, dialog: Dialog? = none }
 
@@ -57,14 +76,15 @@ pub fn show(edit screen: Screen) {
   notice(screen.app.notice)
   planning_keys(edit screen)
   entry_keys(edit screen)
-  if ui.is_pressed(:char('?'), help: "help") { screen.dialog = :help }
-  if ui.is_pressed(:char('q'), help: "quit") { ui.quit() }
-  ui.key_help()
+  if ui.is_pressed(:char('?')) { screen.dialog = :help }
+  if ui.is_pressed(:char('q')) { ui.quit() }
+  if screen.dialog is none { bottom_line() } else { ui.label("") }
 
   edit dialog = screen.dialog else return
   is_closed = match edit dialog {
     :form(form) => form.show(edit screen.app)
     :spares(spares) => spares.show(edit screen.app)
+    :fixes(fixes) => fixes.show(edit screen.app)
     :lift_list(lines) => lift_list(lines.value)
     :help => help()
   }
@@ -178,6 +198,18 @@ fn notice(shown: Notice) {
   })
 }
 
+// With the wider gaps of `ui.key_help`, these wouldn't fit 80 columns.
+fn bottom_line() {
+  runs = main_keys.flat_map(((key, action)) => {
+    [
+      tui.Run { text: key, style: styles.strong },
+      tui.Run { text: " {action} ", style: styles.muted },
+    ]
+  })
+
+  ui.styled_text(runs, wraps: false)
+}
+
 // Returns whether the dialog has closed.
 fn lift_list(lines: [report.Line]) -> Bool {
   var is_closed = false
@@ -226,13 +258,17 @@ fn planning_keys(edit screen: Screen) {
     if ui.is_pressed(:right) { state.turn(1) }
   }
 
-  if ui.is_pressed(:char(' '), help: "move") { state.pick_up_or_put_down() }
+  if ui.is_pressed(:char(' ')) { state.pick_up_or_put_down() }
   if ui.is_pressed(:escape) { state.let_go() }
-  if ui.is_pressed(:enter, help: "spares") and picker.open(edit state) is some(opened) {
+  if ui.is_pressed(:enter) and picker.open(edit state) is some(opened) {
     screen.dialog = :spares(opened)
   }
 
-  if ui.is_pressed(:char('l'), help: "lifts") {
+  if ui.is_pressed(:char('f')) and fix_list.open(edit state) is some(opened) {
+    screen.dialog = :fixes(opened)
+  }
+
+  if ui.is_pressed(:char('l')) {
     screen.dialog = :lift_list(Frozen.of(report.lines(state.survey.value)))
   }
 
@@ -241,14 +277,12 @@ fn planning_keys(edit screen: Screen) {
   if ui.is_pressed(:char('m')) { state.settle_blade() }
   if ui.is_pressed(:char('M')) { state.settle_all() }
   if ui.is_pressed(:char('X')) { state.discard_plan() }
-  if ui.is_pressed(:char('u'), help: "undo") { state.undo() }
+  if ui.is_pressed(:char('u')) { state.undo() }
   if ui.is_pressed(:char('U')) { state.redo() }
 }
 
 fn entry_keys(edit screen: Screen) {
-  if ui.is_pressed(:char('t'), help: "turbine") {
-    screen.dialog = :form(forms.new_turbine(screen.app))
-  }
+  if ui.is_pressed(:char('t')) { screen.dialog = :form(forms.new_turbine(screen.app)) }
 
   if ui.is_pressed(:char('E')) {
     screen.open_form(forms.turbine(screen.app), wording.no_turbine)
@@ -257,7 +291,7 @@ fn entry_keys(edit screen: Screen) {
   if ui.is_pressed(:char('e')) { screen.open_form(forms.blade(screen.app), wording.no_blade) }
   if ui.is_pressed(:char('d')) { screen.app.delete_blade() }
   if ui.is_pressed(:char('D')) { screen.app.delete_turbine() }
-  if ui.is_pressed(:char('b'), help: "blade") {
+  if ui.is_pressed(:char('b')) {
     if screen.app.place_here() is some(place)
         and screen.app.survey.farm.blocker(place) is some(holder) {
       screen.app.warn(wording.refusal(:occupied(holder.serial)))

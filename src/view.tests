@@ -292,9 +292,16 @@ test "a turbine that's added from the yard gets the cursor" {
 test "? lists the keys" {
   var desk = Desk.new(full_farm(1))
   desk.press("?")
-  expect desk.shows("u, U undo, redo")
+  expect desk.shows("u, U undo, redo") and desk.shows("f list the fixes")
   desk.press(escape)
   expect desk.screen.dialog is none
+}
+
+test "the bottom line fits the main keys" {
+  var desk = Desk.new(full_farm(1))
+  expect desk.shows(
+    "space move enter spares f fixes l lifts u undo t turbine b blade ? help q quit"
+  )
 }
 
 type Choices = List<u8> where it.size <= 60
@@ -358,6 +365,7 @@ table Job            | keys: Text {
   carry_down         | " {down} "
   carry_to_next_pane | " \t "
   fit_best_spare     | "\r\r"
+  apply_best_fix     | "f\r"
   send_to_yard       | "y"
   send_to_shop       | "r"
   weigh_again        | "e\r\r\x156009\r\r"
@@ -405,5 +413,5 @@ test "the cursor keeps to a blade for as long as that stays in the yard or the s
 
 test "every screen can be drawn at any size" (columns: u8, rows: u8) {
   var desk = Desk.new(mixed_farm([]), (Int(columns), Int(rows)))
-  for keys in ["", "\r", "e", "l", "?"] { desk.press(escape + keys) }
+  for keys in ["", "\r", "e", "l", "?", "yf"] { desk.press(escape + keys) }
 }
