@@ -1,6 +1,7 @@
 // The state of the interface, and what the planner can do to it. Nothing here uses the terminal.
 import ./board { Blade, Board, Place, Position, Refusal, Turbine }
 import ./fixes { Fix }
+import ./quotes
 import ./survey { Survey }
 import ./wording
 
@@ -214,6 +215,17 @@ pub fn App.move(edit self, blade: Size, to: Place) {
 pub fn App.apply_fix(edit self, fix: Fix) {
   done = "Planned a fix for {@survey.farm.turbines[fix.here.row].name}. Press u to undo."
   @change_or_warn(done, (edit farm) => farm = fix.applied_to(farm))
+}
+
+pub fn App.fix_farm(edit self) {
+  before = copy @survey
+  fixed = quotes.fix_farm(before.farm)
+  if fixed == before.farm { return @warn("Found no fixes, so nothing changed.") }
+  @change_or_warn("", (edit farm) => farm = fixed)
+  @notice = Notice {
+    text: wording.farm_fixed(before.value, @survey.value),
+    effect: wording.extra_work(before.work, @survey.work),
+  }
 }
 
 pub fn App.send_to(edit self, place: Place) {

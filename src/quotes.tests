@@ -5,7 +5,7 @@ test "the list has the best ten of the fixes that trying every move finds" (seed
   farm = random_farm(seed)
   for row in 0..farm.turbines.size {
     if fixes.passes(farm, row) { continue }
-    listed = shortlist(farm, row)
+    listed = shortlist(Stock.new(farm), row)
     expected = trials.ranked(farm, row).first_items(10).map(trial => copy trial.after)
     expect listed.quotes.map(each => each.fix.applied_to(farm)) == expected and listed.is_certain
   }
@@ -13,10 +13,29 @@ test "the list has the best ten of the fixes that trying every move finds" (seed
 
 test "a very tangled plan still gets ten fixes in order, with true prices" {
   farm = tangled_farm()
-  listed = shortlist(farm, 0)
+  listed = shortlist(Stock.new(farm), 0)
   expect listed.quotes.size == 10 and not listed.is_certain
   expect listed.quotes.map(each => (each.work.visits, each.work.lifts)).is_sorted()
   for each in listed.quotes {
     expect each.work == lifts.plan(each.fix.applied_to(farm)).work()
   }
+}
+
+test "fixing the farm is taking each rotor's first fix, round after round" (seed: u64) {
+  farm = random_farm(seed)
+  var expected = copy farm
+
+  // Each round that changes anything makes another rotor pass.
+  for _ in farm.turbines {
+    for row in 0..farm.turbines.size {
+      if trials.ranked(expected, row).first() is some(first) { expected = first.after }
+    }
+  }
+
+  expect fix_farm(farm) == expected
+}
+
+test "a very tangled plan is fixed too" {
+  farm = tangled_farm()
+  expect fix_farm(farm) == shortlist(Stock.new(farm), 0).quotes[0].fix.applied_to(farm)
 }

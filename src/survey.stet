@@ -37,6 +37,8 @@ pub fn Survey.new(take farm: Board) -> Survey {
   Survey { farm, rotors, lift_list, work, yard, shop }
 }
 
+pub fn Survey.passing(self) -> Size { @rotors.count(rotor => rotor.verdict is :passes) }
+
 pub fn Survey.after_move(self, blade: Size, to: Place) -> Survey {
   claim board.is_move(@farm, result.farm, blade, to)
 

@@ -37,6 +37,7 @@ const key_list: List<(Text, Text)> = [
   ("Esc", "let go of the blade"),
   ("Enter", "rank the yard's spares for this position"),
   ("f", "list the fixes for this rotor"),
+  ("F", "apply the first fix for every rotor that has one"),
   ("y, r", "send the blade to the yard, or the repair shop"),
   ("l", "show the lift list"),
   ("t, b", "add a turbine, or a blade that's in this place now"),
@@ -96,7 +97,7 @@ pub fn show(edit screen: Screen) {
 }
 
 fn summary(state: App) {
-  passing = state.survey.rotors.count(rotor => rotor.verdict is :passes)
+  passing = state.survey.passing()
   ui.row(gap: 2, padding: (1, 0), () => {
     ui.label("Rotors that pass: {passing} of {state.survey.rotors.size}", style: styles.strong)
     ui.spacer()
@@ -272,6 +273,7 @@ fn planning_keys(edit screen: Screen) {
     screen.dialog = :lift_list(Frozen.of(report.lines(state.survey.value)))
   }
 
+  if ui.is_pressed(:char('F')) { state.fix_farm() }
   if ui.is_pressed(:char('y')) { state.send_to(:yard) }
   if ui.is_pressed(:char('r')) { state.send_to(:shop) }
   if ui.is_pressed(:char('m')) { state.settle_blade() }

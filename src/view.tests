@@ -253,6 +253,58 @@ test "m names each blade whose place it changes, and one undo takes it all back"
   expect desk.farm() == before
 }
 
+fn imbalances(desk: Desk) -> Text {
+  desk.screen.app.survey.rotors.map(rotor => wording.imbalance(rotor)).join(" ")
+}
+
+test "F fixes the whole farm from any pane, and one undo takes it all back" {
+  var desk = Desk.new(example_farm())
+  desk.press("\t".repeat(each(0..3)) + "F")
+  expect desk.shows("4 more rotors pass, and none is left.") and desk.shows("+7 lifts, +5 visits")
+  expect imbalances(desk) == "28.7 23.9 19.1 19.5 25.6 27.8"
+  desk.press("F")
+  expect desk.shows("Found no fixes")
+  desk.press("u")
+  expect desk.shows("2 of 6 Crane: 0 lifts in 0 visits") and desk.farm() == example_farm()
+}
+
+test "F uses a blade that an earlier fix has freed" {
+  var desk = Desk.new(farms.farm_with_each_fix())
+  desk.press("F")
+  expect desk.shows("T1 1A 1B *S1")
+    and desk.shows("T2 2A 2B *1C")
+    and desk.shows("4 lifts in 2 visits")
+  expect imbalances(desk) == "50.0 0.0 40.0" and find(desk.farm(), "2C").planned == :yard
+}
+
+test "F comes back to a rotor that had no fix at first" {
+  var desk = Desk.new(farms.farm_of([[6100], [6100, 6101, 6000], [5000, 5200, 5400]], [6001, 6002]))
+  desk.press("f")
+  expect desk.shows("T1 has no fix")
+  desk.press("F")
+  expect desk.shows("T1 1A *2A *2B 10.0")
+    and desk.shows("T2 *S1 *S2 2C 17.4")
+    and desk.shows("T3 3A 3B 3C")
+  expect desk.shows("2 more rotors pass, and 1 still doesn't.")
+    and desk.shows("+6 lifts, +2 visits")
+}
+
+test "F leaves nothing to undo if it finds no fix" {
+  var desk = Desk.new(each(farms.farm_with_one_chain(49.9), full_farm(0), full_farm(1)))
+  desk.press("F")
+  expect desk.shows("Found no fixes, so nothing changed.")
+  desk.press("u")
+  expect desk.shows("There's nothing to undo.")
+}
+
+test "F gives its extra crane work even if there's none" {
+  var farm = farms.farm_of([[6000, 6000]], [6100, 6000])
+  move(edit farm, "S1", slot("T1", :c))
+  var desk = Desk.new(farm)
+  desk.press("F")
+  expect desk.shows("1 more rotor passes") and desk.shows("+0 lifts, +0 visits")
+}
+
 test "X discards the plan, and u brings it back" {
   var desk = Desk.new(full_farm(1))
   desk.press("yX")
@@ -293,6 +345,7 @@ test "? lists the keys" {
   var desk = Desk.new(full_farm(1))
   desk.press("?")
   expect desk.shows("u, U undo, redo") and desk.shows("f list the fixes")
+  expect desk.shows("F apply the first fix")
   desk.press(escape)
   expect desk.screen.dialog is none
 }
@@ -366,6 +419,7 @@ table Job            | keys: Text {
   carry_to_next_pane | " \t "
   fit_best_spare     | "\r\r"
   apply_best_fix     | "f\r"
+  fix_farm           | "F"
   send_to_yard       | "y"
   send_to_shop       | "r"
   weigh_again        | "e\r\r\x156009\r\r"

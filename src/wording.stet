@@ -69,6 +69,18 @@ pub fn effect(before: Survey, after: Survey) -> Text {
   parts.join(" · ")
 }
 
+pub fn farm_fixed(before: Survey, after: Survey) -> Text {
+  gained = (after.passing() - before.passing()).with_noun("more rotor passes", "more rotors pass")
+  failing = after.rotors.size - after.passing()
+  left = if failing == 0 {
+    "none is left"
+  } else {
+    failing.with_noun("still doesn't", "still don't")
+  }
+
+  "{gained}, and {left}. Press u to undo."
+}
+
 pub fn at(place: Place) -> Text {
   "{if place is :rotor(_) { "on" } else { "in" }} {place.label()}"
 }
