@@ -2,7 +2,7 @@
 import ./balance { moment_of, static_moment }
 import ./board { Blade, BladeSet, Board, Place, Position }
 import ./spares
-import ./units { KilogramMetres }
+import ./units { KilogramMetres, Tolerance }
 
 // The blades that the turbine in this row is to have, and the imbalance that they leave.
 pub data Refit { row: Size, set: BladeSet, imbalance: KilogramMetres }
@@ -69,6 +69,20 @@ pub fn Stock.new(take farm: Board) -> Stock {
 data Candidate { index: Size, moment: balance.StaticMoment, effort: Int }
 
 fn Stock.candidates(self, row: Size, position: Position, source: Place) -> List<Candidate> {
+  claim row < @farm.turbines.size
+  claim every each in result {
+    each.index < @farm.blades.size
+      and @farm.blades[each.index].planned == source
+      and balance.suits(@farm.blades[each.index], @farm.turbines[row])
+      and each.moment == moment_of(@farm.blades[each.index])
+  }
+
+  claim every index, blade in @farm.blades {
+    if blade.planned == source and balance.suits(blade, @farm.turbines[row]) {
+      any each in result { each.index == index }
+    }
+  }
+
   turbine = @farm.turbines[row]
   target = turbine.place(position)
   listed = @by_place.get(source) else return []
@@ -107,26 +121,119 @@ pub fn Stock.best_refit(self, row: Size, sources: Sources) -> Refit? {
 
 data Choice { a: Candidate, b: Candidate, c: Candidate, imbalance: KilogramMetres }
 
+// Whether these are three different blades, within that many tenths of a kg·m.
+spec fn can_reach(a: Candidate, b: Candidate, c: Candidate, tenths: Int) -> Bool {
+  opaque
+  a.index != b.index
+    and a.index != c.index
+    and b.index != c.index
+    and balance.is_within(a.moment, b.moment, c.moment, tenths)
+}
+
+// The figure that another set would have to reach, to do better than the best so far.
+spec fn to_beat(best: Choice?, tolerance: Tolerance) -> Int {
+  if best is some(found) { found.imbalance.units - 1 } else { tolerance.units }
+}
+
+spec fn is_true_choice(
+  best: Choice?,
+  for_a: [Candidate],
+  for_b: [Candidate],
+  for_c: [Candidate],
+  tolerance: Tolerance,
+) -> Bool {
+  found = best else return true
+  for_a.has(found.a)
+    and for_b.has(found.b)
+    and for_c.has(found.c)
+    and found.imbalance <= tolerance
+    and can_reach(found.a, found.b, found.c, found.imbalance.units)
+    and not can_reach(found.a, found.b, found.c, found.imbalance.units - 1)
+}
+
+proof fn reaches_more(a: Candidate, b: Candidate, c: Candidate, low: Int, high: Int) {
+  about can_reach(a, b, c, low), can_reach(a, b, c, high)
+  claim if low <= high and can_reach(a, b, c, low) { can_reach(a, b, c, high) }
+}
+
 fn closest_set(
   for_a: [Candidate],
   for_b: [Candidate],
   for_c: [Candidate],
-  tolerance: KilogramMetres,
+  tolerance: Tolerance,
 ) -> Choice? {
-  var best: Choice? = none, limit = tolerance, least_effort = Int.max_value()
-  for a in for_a {
-    for b in for_b {
-      if a.index == b.index or not balance.could_match(a.moment, b.moment, limit.units) { continue }
-      for c in for_c {
-        if c.index == a.index or c.index == b.index { continue }
-        effort = a.effort + b.effort + c.effort
-        needed = if best is none or effort < least_effort { limit.units } else { limit.units - 1 }
-        if not balance.is_balanced(a.moment, b.moment, c.moment, needed) { continue }
-        (limit, least_effort) = (balance.imbalance(a.moment, b.moment, c.moment), effort)
-        best = Choice { a, b, c, imbalance: limit }
+  claim is_true_choice(result, for_a, for_b, for_c, tolerance)
+  claim every a in for_a {
+    every b in for_b {
+      every c in for_c { not can_reach(a, b, c, to_beat(result, tolerance)) }
+    }
+  }
+
+  var best: Choice? = none
+  for i, a in for_a {
+    invariant is_true_choice(best, for_a, for_b, for_c, tolerance)
+    invariant every done in 0..i {
+      every b in for_b {
+        every c in for_c { not can_reach(for_a[done], b, c, to_beat(best, tolerance)) }
+      }
+    }
+
+    spec before_a = to_beat(best, tolerance)
+    for j, b in for_b {
+      invariant is_true_choice(best, for_a, for_b, for_c, tolerance)
+      invariant to_beat(best, tolerance) <= before_a
+      invariant every done in 0..j {
+        every c in for_c { not can_reach(a, for_b[done], c, to_beat(best, tolerance)) }
+      }
+
+      limit = best?.imbalance else tolerance
+      if a.index == b.index or not balance.could_match(a.moment, b.moment, limit.units) {
+        prove every c in for_c { not can_reach(a, b, c, limit.units) }
+        continue
+      }
+
+      spec before_b = to_beat(best, tolerance)
+      for k, c in for_c {
+        invariant is_true_choice(best, for_a, for_b, for_c, tolerance)
+        invariant to_beat(best, tolerance) <= before_b
+        invariant every done in 0..k { not can_reach(a, b, for_c[done], to_beat(best, tolerance)) }
+
+        if improvement(best, a, b, c, tolerance) is some(better) { best = better }
       }
     }
   }
 
   best
+}
+
+// Returns these three if they pass, and have a lower figure than the best, or the same for less
+// effort.
+fn improvement(
+  best: Choice?,
+  a: Candidate,
+  b: Candidate,
+  c: Candidate,
+  tolerance: Tolerance,
+) -> Choice? {
+  claim if result is some(better) {
+    better.a == a
+      and better.b == b
+      and better.c == c
+      and better.imbalance <= (best?.imbalance else tolerance)
+      and can_reach(a, b, c, better.imbalance.units)
+      and not can_reach(a, b, c, better.imbalance.units - 1)
+  } else {
+    not can_reach(a, b, c, to_beat(best, tolerance))
+  }
+
+  if a.index == b.index or a.index == c.index or b.index == c.index { return none }
+  needed = if best is some(found) {
+    is_easier = a.effort + b.effort + c.effort < found.a.effort + found.b.effort + found.c.effort
+    if is_easier { found.imbalance.units } else { found.imbalance.units - 1 }
+  } else {
+    tolerance.units
+  }
+
+  if not balance.is_balanced(a.moment, b.moment, c.moment, needed) { return none }
+  Choice { a, b, c, imbalance: balance.imbalance(a.moment, b.moment, c.moment) }
 }
