@@ -25,6 +25,68 @@ pub fn passes(farm: Board, row: Size) -> Bool {
   farm.turbines.get(row) is some(turbine) and balance.judge(farm, turbine).verdict is :passes
 }
 
+// Whether the set has the rotor's own blades, apart from one or more from the yard.
+spec fn uses_spares(farm: Board, row: Size, set: BladeSet) -> Bool {
+  would_pass(farm, row, set)
+    and (any position: Position { farm.blades[set.at(position)].planned is :yard })
+    and every position: Position {
+      from = farm.blades[set.at(position)].planned
+      from is :yard or from == farm.turbines[row].place(position)
+    }
+}
+
+// Whether the set has the rotor's own blades, apart from these, which come from `source`.
+spec fn replaces(
+  farm: Board,
+  row: Size,
+  set: BladeSet,
+  replaced: [Position],
+  source: Place,
+) -> Bool {
+  would_pass(farm, row, set) and every position: Position {
+    from = farm.blades[set.at(position)].planned
+    from == if replaced.has(position) { source } else { farm.turbines[row].place(position) }
+  }
+}
+
+// Whether it's a swap or a chain that brings the other rotor's blade from `theirs` to this
+// position.
+spec fn is_trade(farm: Board, fix: Fix, position: Position, theirs: Position) -> Bool {
+  there = fix.there else return false
+  own = farm.turbines.get(fix.here.row) else return false
+  other = farm.turbines.get(there.row) else return false
+  in_return: Place = if fix.kind is :swap { own.place(position) } else { :yard }
+  fix.kind is not :spares
+    and there.row != fix.here.row
+    and replaces(farm, fix.here.row, fix.here.set, [position], other.place(theirs))
+    and replaces(farm, there.row, there.set, [theirs], in_return)
+}
+
+// Whether its blades make a fix of its kind for this rotor, whatever figures it gives.
+pub spec fn is_fix(farm: Board, row: Size, fix: Fix) -> Bool {
+  opaque
+  fix.here.row == row
+    and if fix.kind is :spares {
+      fix.there is none and uses_spares(farm, row, fix.here.set)
+    } else {
+      any position: Position {
+        any theirs: Position { is_trade(farm, fix, position, theirs) }
+      }
+    }
+}
+
+pub spec fn has_fix(farm: Board, row: Size) -> Bool {
+  any fix: Fix { is_fix(farm, row, fix) }
+}
+
+// It's a fix, and its figures are those of its blades.
+pub spec fn is_true_fix(farm: Board, row: Size, fix: Fix) -> Bool {
+  opaque
+  is_fix(farm, row, fix)
+    and is_sound(farm, fix.here)
+    and if fix.there is some(there) { is_sound(farm, there) } else { true }
+}
+
 // The positions that spares can fill, in the order that settles ties.
 const spare_positions: List<List<Position>> = [
   [:a],
@@ -39,33 +101,98 @@ const spare_positions: List<List<Position>> = [
 // Returns one fix for each kind and choice of positions that has any, in the order that settles
 // ties.
 pub fn find(stock: Stock, row: Size) -> List<Fix> {
-  var found = List<Fix>()
-  for positions in spare_positions {
-    here = refill(stock, row, positions, :yard) else continue
-    found.push(Fix { kind: :spares, here })
+  // **Only fixes.**
+  claim every fix in result { is_true_fix(stock.farm, row, fix) }
+
+  // **None overlooked.** It only finds nothing if no choice of blades makes a fix.
+  claim if result.is_empty() { not has_fix(stock.farm, row) }
+
+  var found = with_spares(stock, row)
+  for position in Position.all { found.append(trades_at(stock, row, position)) }
+  found
+}
+
+fn with_spares(stock: Stock, row: Size) -> List<Fix> {
+  claim every fix in result { is_true_fix(stock.farm, row, fix) }
+  claim if result.is_empty() {
+    every set: BladeSet { not uses_spares(stock.farm, row, set) }
   }
 
-  for position in Position.all {
-    for other in 0..stock.farm.turbines.size {
-      if other == row { continue }
-      for theirs in Position.all { found.append(trades(stock, row, position, other, theirs)) }
+  var found = List<Fix>()
+  for at, positions in spare_positions {
+    invariant every fix in found { is_true_fix(stock.farm, row, fix) }
+    invariant if found.is_empty() {
+      every done in 0..at {
+        every set: BladeSet {
+          not replaces(stock.farm, row, set, spare_positions[done], :yard)
+        }
+      }
     }
+
+    here = refill(stock, row, positions, :yard) else continue
+    found.push(Fix { kind: :spares, here })
   }
 
   found
 }
 
+fn trades_at(stock: Stock, row: Size, position: Position) -> List<Fix> {
+  claim every fix in result { is_true_fix(stock.farm, row, fix) }
+  claim if result.is_empty() {
+    has_no_trade_before(stock.farm, row, position, stock.farm.turbines.size)
+  }
+
+  var found = List<Fix>()
+  for other in 0..stock.farm.turbines.size {
+    invariant every fix in found { is_true_fix(stock.farm, row, fix) }
+    invariant if found.is_empty() { has_no_trade_before(stock.farm, row, position, other) }
+
+    if other == row { continue }
+    for theirs in Position.all { found.append(trades(stock, row, position, other, theirs)) }
+  }
+
+  found
+}
+
+spec fn has_no_trade_before(farm: Board, row: Size, position: Position, end: Int) -> Bool {
+  every fix: Fix {
+    every theirs: Position {
+      not (fix.here.row == row
+        and fix.there is some(there)
+        and there.row < end
+        and is_trade(farm, fix, position, theirs))
+    }
+  }
+}
+
 // The swap and the chain that bring the other rotor's blade from `theirs` to this position.
 fn trades(stock: Stock, row: Size, position: Position, other: Size, theirs: Position) -> List<Fix> {
+  require other != row
+
+  claim every fix in result { is_true_fix(stock.farm, row, fix) }
+  claim if result.is_empty() {
+    every fix: Fix {
+      not (fix.here.row == row
+        and fix.there?.row == other
+        and is_trade(stock.farm, fix, position, theirs))
+    }
+  }
+
   turbines = stock.farm.turbines
   here = refill(stock, row, [position], turbines[other].place(theirs)) else return []
   var found = List<Fix>()
   if refill(stock, other, [theirs], turbines[row].place(position)) is some(there) {
-    found.push(Fix { kind: :swap, here, there })
+    fix = Fix { kind: :swap, here, there }
+    prove is_trade(stock.farm, fix, position, theirs)
+    prove is_true_fix(stock.farm, row, fix)
+    found.push(fix)
   }
 
   if refill(stock, other, [theirs], :yard) is some(there) {
-    found.push(Fix { kind: :chain, here, there })
+    fix = Fix { kind: :chain, here, there }
+    prove is_trade(stock.farm, fix, position, theirs)
+    prove is_true_fix(stock.farm, row, fix)
+    found.push(fix)
   }
 
   found
@@ -73,6 +200,14 @@ fn trades(stock: Stock, row: Size, position: Position, other: Size, theirs: Posi
 
 // Fills these positions from `source`, and leaves the rotor's other blades where they are.
 fn refill(stock: Stock, row: Size, positions: [Position], source: Place) -> Refit? {
+  claim if result is some(best) {
+    best.row == row
+      and is_sound(stock.farm, best)
+      and replaces(stock.farm, row, best.set, positions, source)
+  } else {
+    every set: BladeSet { not replaces(stock.farm, row, set, positions, source) }
+  }
+
   turbine = stock.farm.turbines[row]
   stock.best_refit(row, Sources {
     a: if positions.has(:a) { source } else { turbine.place(:a) },
