@@ -1,4 +1,6 @@
 // The ways to make a rotor pass.
+part proofs/fixes
+
 import ./balance
 import ./board { Blade, BladeSet, Board, Place, Position, Turbine }
 import ./refits { Refit, Sources, Stock, comes_from, is_sound, would_pass }
@@ -21,7 +23,24 @@ pub fn Fix.higher_imbalance(self) -> KilogramMetres {
   if @there is some(there) { max(@here.imbalance, there.imbalance) } else { @here.imbalance }
 }
 
+spec fn has_set(farm: Board, row: Size, set: BladeSet) -> Bool {
+  turbine = farm.turbines.get(row) else return false
+  comes_from(farm, set, Sources {
+    a: turbine.place(:a),
+    b: turbine.place(:b),
+    c: turbine.place(:c),
+  })
+}
+
+pub spec fn is_passing(farm: Board, row: Size) -> Bool {
+  opaque
+  any set: BladeSet { would_pass(farm, row, set) and has_set(farm, row, set) }
+}
+
 pub fn passes(farm: Board, row: Size) -> Bool {
+  claim result == is_passing(farm, row)
+
+  proof passing_is_judged(farm, row)
   farm.turbines.get(row) is some(turbine) and balance.judge(farm, turbine).verdict is :passes
 }
 
@@ -216,11 +235,65 @@ fn refill(stock: Stock, row: Size, positions: [Position], source: Place) -> Refi
   })
 }
 
+// Only the plan has changed, and not for the repair shop's blades.
+pub spec fn changes_only_plan(before: Board, after: Board) -> Bool {
+  after.turbines == before.turbines
+    and after.blades.size == before.blades.size
+    and every i, blade in before.blades {
+      after.blades[i] == Blade { ..blade, planned: after.blades[i].planned }
+        and (after.blades[i].planned is :shop) == (blade.planned is :shop)
+    }
+}
+
+// Whether the rotor has the same blades in the same positions.
+spec fn is_left_alone(before: Board, after: Board, turbine: Turbine) -> Bool {
+  after.blades.size == before.blades.size and every i, blade in before.blades {
+    blade.planned == after.blades[i].planned
+      or not (blade.planned.is_on(turbine) or after.blades[i].planned.is_on(turbine))
+  }
+}
+
+// No blade has really moved, and each rotor that has changed, or that passed before, passes.
+pub spec fn does_no_harm(before: Board, after: Board) -> Bool {
+  opaque
+  changes_only_plan(before, after) and every row, turbine in before.turbines {
+    is_passing(after, row)
+      or (is_left_alone(before, after, turbine) and not is_passing(before, row))
+  }
+}
+
+// Whether the board judges that rotor to pass, with just that imbalance.
+pub spec fn bears_out(farm: Board, refit: Refit) -> Bool {
+  farm.turbines.get(refit.row) is some(turbine)
+    and balance.judge(farm, turbine)
+      == balance.Rotor { verdict: :passes, imbalance: refit.imbalance }
+}
+
 // In a swap, this rotor's old blade passes through the yard on its way to the other.
 pub fn Fix.applied_to(self, farm: Board) -> Board {
+  // **No harm.**
+  claim if is_true_fix(farm, @here.row, self) { does_no_harm(farm, result) }
+
+  // **True imbalances.**
+  claim if is_true_fix(farm, @here.row, self) {
+    bears_out(result, @here) and if @there is some(there) { bears_out(result, there) }
+  }
+
   var after = copy farm
   after.refit(@here.row, @here.set)
   if @there is some(there) { after.refit(there.row, there.set) }
+  prove if is_true_fix(farm, @here.row, self) { is_applied(farm, after, self) } by {
+    is_self_contained(farm, self)
+  }
+
+  prove if is_true_fix(farm, @here.row, self) {
+    does_no_harm(farm, after)
+      and bears_out(after, @here)
+      and if @there is some(there) { bears_out(after, there) }
+  } by {
+    applying_is_harmless(farm, after, self)
+  }
+
   after
 }
 
