@@ -213,11 +213,17 @@ pub fn App.move(edit self, blade: Size, to: Place) {
 }
 
 pub fn App.apply_fix(edit self, fix: Fix) {
+  // The fix reaches the board that's shown and saved.
+  claim @survey.farm == fix.applied_to((old @survey).farm)
+
   done = "Planned a fix for {@survey.farm.turbines[fix.here.row].name}. Press u to undo."
   @change_or_warn(done, (edit farm) => farm = fix.applied_to(farm))
 }
 
 pub fn App.fix_farm(edit self) {
+  // The fixes reach the board that's shown and saved.
+  claim @survey.farm == quotes.fix_farm((old @survey).farm)
+
   before = copy @survey
   fixed = quotes.fix_farm(before.farm)
   if fixed == before.farm { return @warn("Found no fixes, so nothing changed.") }

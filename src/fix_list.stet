@@ -27,6 +27,12 @@ pub type FixList { row: Size, listed: Shortlist, selected: Size = 0 }
 
 // Returns none, and says why, if there's nothing to choose from.
 pub fn open(edit state: App) -> FixList? {
+  claim state.survey == (old state).survey
+  claim (result is not none)
+    == ((old state).turbine_here() is some(pointed)
+      and not fixes.is_passing(state.survey.farm, pointed)
+      and fixes.has_fix(state.survey.farm, pointed))
+
   row = state.turbine_here() else {
     state.warn("Point to a rotor to list its fixes.")
     return none

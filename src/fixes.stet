@@ -20,6 +20,9 @@ pub fn Fix.refits(self) -> List<Refit> {
 }
 
 pub fn Fix.higher_imbalance(self) -> KilogramMetres {
+  claim result == @here.imbalance or result == @there?.imbalance
+  claim result >= @here.imbalance and if @there is some(there) { result >= there.imbalance }
+
   if @there is some(there) { max(@here.imbalance, there.imbalance) } else { @here.imbalance }
 }
 

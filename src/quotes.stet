@@ -1,7 +1,7 @@
 // Prices a rotor's fixes, and chooses the best.
 import ./board { Board }
 import ./estimates { Estimator }
-import ./fixes { Fix }
+import ./fixes { Fix, does_no_harm, has_fix, is_passing, is_true_fix }
 import ./lifts { CraneWork }
 import ./refits { Stock }
 import ./balance
@@ -22,8 +22,33 @@ pub data Quote { fix: Fix, work: CraneWork }
 // `is_certain` is false if a fix that's left out might need fewer visits.
 pub data Shortlist { quotes: List<Quote>, is_certain: Bool }
 
+spec fn is_better(one: Quote, other: Quote) -> Bool {
+  if one.work.visits != other.work.visits { return one.work.visits < other.work.visits }
+  if one.work.lifts != other.work.lifts { return one.work.lifts < other.work.lifts }
+  one.fix.higher_imbalance() < other.fix.higher_imbalance()
+}
+
 // Returns the rotor's best fixes, in order.
 pub fn shortlist(stock: Stock, row: Size, count: Size = listed_count) -> Shortlist {
+  require count > 0
+
+  claim every each in result.quotes { is_true_fix(stock.farm, row, each.fix) }
+
+  // **None overlooked.**
+  claim result.quotes.is_empty() == not has_fix(stock.farm, row)
+
+  // **True prices.** Each is the crane work of the board that the fix gives.
+  claim every each in result.quotes {
+    each.work == lifts.plan(each.fix.applied_to(stock.farm)).work()
+  }
+
+  // **In order.**
+  claim every i, earlier in result.quotes {
+    every j, later in result.quotes {
+      if i < j { not is_better(later, earlier) }
+    }
+  }
+
   farm = stock.farm
   found = fixes.find(stock, row)
   if found.is_empty() { return Shortlist { quotes: [], is_certain: true } }
@@ -44,6 +69,8 @@ fn quote(farm: Board, fix: Fix) -> Quote {
 
 // Returns the indexes of the fixes, best first, and whether it could count the visits of each.
 fn rank(farm: Board, found: [Fix], effort: Int) -> (List<Size>, Bool) {
+  claim result.0.size == found.size and every index in result.0 { index < found.size }
+
   var estimator = Estimator.new(farm, effort)
   extras = found.map(fix => estimator.extra_work(fix))
   order = List
@@ -54,23 +81,49 @@ fn rank(farm: Board, found: [Fix], effort: Int) -> (List<Size>, Bool) {
   (order, estimator.is_exact)
 }
 
+spec fn has_no_fix_left(farm: Board) -> Bool {
+  every row, _ in farm.turbines { is_passing(farm, row) or not has_fix(farm, row) }
+}
+
 // Goes down the board and applies each rotor's first fix, until a round changes nothing.
 pub fn fix_farm(farm: Board) -> Board {
+  claim does_no_harm(farm, result)
+
+  // **Nothing left.**
+  claim has_no_fix_left(result)
+
   failing = farm.turbines.count(turbine => balance.judge(farm, turbine).verdict is not :passes)
   count = (quotes_per_farm / max(failing, 1)).clamp(1, listed_count)
   var stock = Stock.new(farm)
-  while fix_each_rotor(edit stock, count) {}
-  stock.farm
+  loop {
+    invariant does_no_harm(farm, stock.farm)
+
+    spec before = stock.farm
+    has_changed = fix_each_rotor(edit stock, count)
+    proof fixes.harmless_in_turn(farm, before, stock.farm)
+    if not has_changed { return stock.farm }
+  }
 }
 
 // Returns whether it changed anything.
 fn fix_each_rotor(edit stock: Stock, count: Size) -> Bool {
+  claim does_no_harm((old stock).farm, stock.farm)
+  claim result or has_no_fix_left(stock.farm)
+
   var has_changed = false
   for row in 0..stock.farm.turbines.size {
+    invariant does_no_harm((old stock).farm, stock.farm)
+    invariant has_changed or stock.farm == (old stock).farm
+    invariant has_changed or every done, _ in stock.farm.turbines {
+      done >= row or is_passing(stock.farm, done) or not has_fix(stock.farm, done)
+    }
+
     if fixes.passes(stock.farm, row) { continue }
     listed = shortlist(stock, row, count)
     first = listed.quotes.first() else continue
-    stock = Stock.new(first.fix.applied_to(stock.farm))
+    fixed = first.fix.applied_to(stock.farm)
+    proof fixes.harmless_in_turn((old stock).farm, stock.farm, fixed)
+    stock = Stock.new(fixed)
     has_changed = true
   }
 

@@ -118,3 +118,8 @@ proof fn applying_is_harmless(before: Board, after: Board, fix: Fix) {
     still_passes(before, after, row)
   }
 }
+
+pub proof fn harmless_in_turn(first: Board, second: Board, third: Board) {
+  require does_no_harm(first, second), does_no_harm(second, third)
+  claim does_no_harm(first, third)
+}
