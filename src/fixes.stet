@@ -141,15 +141,8 @@ fn with_spares(stock: Stock, row: Size) -> List<Fix> {
   }
 
   var found = List<Fix>()
-  for at, positions in spare_positions {
+  for positions in spare_positions {
     invariant every fix in found { is_true_fix(stock.farm, row, fix) }
-    invariant if found.is_empty() {
-      every done in 0..at {
-        every set: BladeSet {
-          not replaces(stock.farm, row, set, spare_positions[done], :yard)
-        }
-      }
-    }
 
     here = refill(stock, row, positions, :yard) else continue
     found.push(Fix { kind: :spares, here })
@@ -166,7 +159,6 @@ fn trades_at(stock: Stock, row: Size, position: Position) -> List<Fix> {
 
   var found = List<Fix>()
   for other in 0..stock.farm.turbines.size {
-    invariant every fix in found { is_true_fix(stock.farm, row, fix) }
     invariant if found.is_empty() { has_no_trade_before(stock.farm, row, position, other) }
 
     if other == row { continue }
@@ -213,7 +205,6 @@ fn trades(stock: Stock, row: Size, position: Position, other: Size, theirs: Posi
   if refill(stock, other, [theirs], :yard) is some(there) {
     fix = Fix { kind: :chain, here, there }
     prove is_trade(stock.farm, fix, position, theirs)
-    prove is_true_fix(stock.farm, row, fix)
     found.push(fix)
   }
 

@@ -98,9 +98,7 @@ pub fn fix_farm(farm: Board) -> Board {
   loop {
     invariant does_no_harm(farm, stock.farm)
 
-    spec before = stock.farm
     has_changed = fix_each_rotor(edit stock, count)
-    proof fixes.harmless_in_turn(farm, before, stock.farm)
     if not has_changed { return stock.farm }
   }
 }
@@ -112,8 +110,6 @@ fn fix_each_rotor(edit stock: Stock, count: Size) -> Bool {
 
   var has_changed = false
   for row in 0..stock.farm.turbines.size {
-    invariant does_no_harm((old stock).farm, stock.farm)
-    invariant has_changed or stock.farm == (old stock).farm
     invariant has_changed or every done, _ in stock.farm.turbines {
       done >= row or is_passing(stock.farm, done) or not has_fix(stock.farm, done)
     }

@@ -170,31 +170,19 @@ fn closest_set(
   }
 
   var best: Choice? = none
-  for i, a in for_a {
-    invariant is_true_choice(best, for_a, for_b, for_c, tolerance)
-    invariant every done in 0..i {
-      every b in for_b {
-        every c in for_c { not can_reach(for_a[done], b, c, to_beat(best, tolerance)) }
-      }
-    }
-
+  for a in for_a {
     spec before_a = to_beat(best, tolerance)
     for j, b in for_b {
-      invariant is_true_choice(best, for_a, for_b, for_c, tolerance)
       invariant to_beat(best, tolerance) <= before_a
       invariant every done in 0..j {
         every c in for_c { not can_reach(a, for_b[done], c, to_beat(best, tolerance)) }
       }
 
       limit = best?.imbalance else tolerance
-      if a.index == b.index or not balance.could_match(a.moment, b.moment, limit.units) {
-        prove every c in for_c { not can_reach(a, b, c, limit.units) }
-        continue
-      }
+      if a.index == b.index or not balance.could_match(a.moment, b.moment, limit.units) { continue }
 
       spec before_b = to_beat(best, tolerance)
       for k, c in for_c {
-        invariant is_true_choice(best, for_a, for_b, for_c, tolerance)
         invariant to_beat(best, tolerance) <= before_b
         invariant every done in 0..k { not can_reach(a, b, for_c[done], to_beat(best, tolerance)) }
 

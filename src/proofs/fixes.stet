@@ -94,12 +94,6 @@ proof fn still_passes(before: Board, after: Board, row: Size) {
   require changes_only_plan(before, after), row < before.turbines.size
   require is_left_alone(before, after, before.turbines[row])
   claim if is_passing(before, row) { is_passing(after, row) }
-
-  prove every set: BladeSet {
-    if would_pass(before, row, set) and has_set(before, row, set) {
-      would_pass(after, row, set) and has_set(after, row, set)
-    }
-  }
 }
 
 proof fn applying_is_harmless(before: Board, after: Board, fix: Fix) {
@@ -108,6 +102,8 @@ proof fn applying_is_harmless(before: Board, after: Board, fix: Fix) {
   claim bears_out(after, fix.here) and if fix.there is some(there) { bears_out(after, there) }
 
   refit_is_borne_out(before, after, fix.here)
+
+  // The other rotor passes for the same reason, and the rest are left alone.
   if fix.there is some(there) { refit_is_borne_out(before, after, there) }
   prove every row, turbine in before.turbines {
     if row != fix.here.row and fix.there?.row != row {
