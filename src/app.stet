@@ -1,4 +1,5 @@
 // The state of the interface, and what the planner can do to it. Nothing here uses the terminal.
+import cores
 import ./board { Blade, Board, Place, Position, Refusal, Turbine }
 import ./fixes { Fix }
 import ./quotes
@@ -221,11 +222,20 @@ pub fn App.apply_fix(edit self, fix: Fix) {
 }
 
 pub fn App.fix_farm(edit self) {
+  claim self == old self or @survey.farm == quotes.fix_farm((old @survey).farm)
+
+  // On a very large farm this outlasts the time that a signal leaves for the last save, so a signal
+  // has to be able to stop it.
+  farm = copy @survey.farm
+  fixed = cores.compute(() => quotes.fix_farm(farm)) else return
+  @adopt_fixes(fixed)
+}
+
+fn App.adopt_fixes(edit self, fixed: Board) {
   // The fixes reach the board that's shown and saved.
-  claim @survey.farm == quotes.fix_farm((old @survey).farm)
+  claim @survey.farm == fixed
 
   before = copy @survey
-  fixed = quotes.fix_farm(before.farm)
   if fixed == before.farm { return @warn("Found no fixes, so nothing changed.") }
   @change_or_warn("", (edit farm) => farm = fixed)
   @notice = Notice {

@@ -42,6 +42,13 @@ test "each save goes to the file that was opened, and to no other" {
   expect main() == 0 and Fs.files == expected
 }
 
+test "a q that's typed while F works waits for it, and the fixes are saved" {
+  run_as_written()
+  Fs.files["farm.json"] = example_file
+  Stdin.after(1s, "Fq")
+  expect main() == 0 and Survey.new(storage.load("farm.json").0).passing() == 6
+}
+
 test "Ctrl-C isn't a success, but it saves" {
   start_with_a_farm()
   Stdin.after(1s, "r\x03")
