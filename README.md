@@ -21,6 +21,8 @@ has been fitted. L-1165, which hung there, is then in the yard until its own mov
 | arrows, Tab | Point to a position, or go to the next pane |
 | Space | Pick a blade up, then put it down or swap it. The effect is shown first, and Esc lets go |
 | Enter | Rank the yard's spares for this position |
+| `f` | List this rotor's best ten fixes. Enter applies one |
+| `F` | Apply the first fix for every rotor that has one |
 | `y`, `r` | Send the blade to the yard, or the repair shop |
 | `l` | Show the lift list |
 | `t`, `b` | Add a turbine, or a blade that's in this place now |
@@ -34,6 +36,22 @@ has been fitted. L-1165, which hung there, is then in the yard until its own mov
 The board shows the plan, and `*` marks a blade that has yet to be moved. A blade's static moment is
 its mass times its balance point, **measured from the rotor's axis**. A rotor's imbalance is the
 vector sum of its three moments, 120° apart, in kg·m. NOTES.md has the other rules.
+
+## Fixes
+A fix changes the plan so that a rotor passes, and so does any other rotor that it touches.
+- **Spares:** one, two or three yard blades go onto this rotor.
+- **Swap:** one of its blades trades places with one on another rotor.
+- **Chain:** a blade from another rotor goes onto this one, and a yard blade takes its place there.
+
+`f` lists them by fewest extra visits, then fewest extra lifts, then lowest imbalance. `F` goes down
+the board and takes each rotor's first fix, round after round, until none is left. **That needn't be
+the best possible plan,** since an early fix may take a blade that a later rotor needed more. One
+undo takes back a fix, or all that `F` did.
+
+With 200 turbines, a third of them failing, and 50 spares, `f` takes a few hundredths of a second and
+`F` under a second. If dozens of turbines already exchange blades with each other, they take about
+half a second and five, and may miss a cheaper fix, as NOTES.md explains. Each further tangle of
+that size adds as much again.
 
 ## If it says NOT SAVED
 The file can't be written, or something else has changed it. If that's still so when you quit, press
@@ -60,9 +78,9 @@ These hold for every call that returns. Nothing proves that the program can't pa
 - Every change keeps the board from before it. Undo brings that back, and redo reverses an undo.
 
 That a key or a form asks for the right change is only tested. So is that a change reaches the board
-that's shown, except for a move and for the blade whose move is marked as done. The proofs tell
-blades apart by the bytes of their serials. Refusing a serial that merely looks like another is only
-tested.
+that's shown, except for a move, for a fix and for the blade whose move is marked as done. The proofs
+tell blades apart by the bytes of their serials. Refusing a serial that merely looks like another is
+only tested.
 
 **Rotors and spares**
 - A rotor passes exactly when it has three blades of its turbine's type within its tolerance, and
@@ -76,6 +94,22 @@ tested.
 - No spare is ranked above one that could reach a lower figure. Ties go as NOTES.md says.
 
 The extra crane work beside each spare comes from a cache, which is only tested.
+
+**Fixes**
+- Each fix that's listed is one of the three kinds, and a rotor's list is empty only if no choice of
+  blades makes one. `f` opens its list exactly when the rotor doesn't pass and has a fix.
+- After a fix or `F`, every rotor that has changed passes, and so does every one that passed before.
+  Only the plan changes, and no blade enters or leaves the repair shop.
+- A listed fix's imbalances and crane work are those of the board that applying it gives, and the
+  list is in order of those figures.
+- After `F`, no rotor that fails has a fix.
+- From the places that it's given, the search for a rotor's blades finds those with the lowest
+  imbalance.
+
+The rest is only tested, against trying every move on small farms: that each choice of positions has
+one fix, that the ten are the best, that ties go as NOTES.md says, that a spare keeps the position
+where it hangs, and that `F` takes the first fix of each rotor in turn. So are drawing the list,
+wording the notices, and that Enter applies the row that's selected.
 
 **The lift list**
 - It never fits a blade before it has been removed from its old rotor, or before the blade in its
