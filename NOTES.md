@@ -1,11 +1,11 @@
 # Notes
 
 ## Open questions
-- Where dozens of turbines already exchange blades with each other, counting the visits for every
-  fix would take far longer than `f` and `F` are allowed. Should they wait instead? Today they
-  estimate the visits that they can't count in time, to choose among the fixes. `f` then says that
-  cheaper ones may be missing, and `F` may apply one that isn't first in `f`'s list. The figures
-  shown are still true, and a rotor that has a fix still gets one.
+- What should `L` and `--from` do at a turbine that's to get a blade from another rotor? Its lifts
+  can't all come first, since that blade would be fitted before it had been removed (rule 3). Today
+  they give the usual list and say that it can't start there, even if the usual list happens to open
+  with that turbine's removals. They could instead do what's possible there first and come back for
+  the rest, which may cost another visit.
 
 ## Rules that must always hold
 1. Each blade is in exactly one place, and no position holds two blades, now or in the plan.
@@ -24,6 +24,9 @@
 12. The imbalances and extra crane work shown for a fix are exactly what applying it gives.
 13. A rotor is said to have no fix only if it has none of the three kinds, and after `F` no rotor has
     one left.
+14. Wherever the lift list starts, it has just the same lifts as the usual one, each once, and its
+    heading gives the lifts and visits that it really has. Rules 3 to 5 hold for it too.
+15. Asking for a lift list changes neither the board nor its file.
 
 ## Other rules
 - A balance point is measured from the rotor's axis. A figure measured from the blade's root needs
@@ -58,9 +61,21 @@
 - Of fixes that tie in visits, lifts and imbalance, spares come first, in the order A, B, C, AB, AC,
   BC, ABC. The rest go by this rotor's position, then the other rotor's row, then its position, with
   a swap before a chain.
+- Where dozens of turbines already exchange blades with each other, `f` and `F` don't wait to count
+  every fix's visits. They estimate those that they can't count in time, to choose among the fixes.
+  `f` then says that cheaper ones may be missing, and `F` may apply one that isn't first in `f`'s
+  list. The figures shown are still true, and a rotor that has a fix still gets one.
 - A lift is one removal or one fitting, so moving a blade between positions takes two. A move
   between the yard and the shop takes none, and is listed separately.
 - The lift list begins by naming every rotor that won't pass once it's carried out.
+- A list that starts at a chosen turbine has all of that turbine's lifts as visit 1, and then the
+  other visits in their usual order. The choice isn't saved.
+- It can't start at a turbine that has no lifts, or that's to get a blade from another rotor. The
+  usual list is then given, with "Can't start at NAME: " and the reason straight under its heading,
+  and `--from` still exits with code 0. Of several such blades, it names the first to be fitted.
+- `L` closes a list that `L` opened, as do Esc, `q` and `l`. It doesn't close the usual list.
+- `--from` reads a name as a form does. An unknown turbine is refused with exit code 1, and `--from`
+  without `--lifts` with exit code 2.
 - In the rotors, the yard, the shop, the ranked spares and the fixes, a serial or a turbine's name
   that doesn't fit its column is shown as "…" and as much of its end as fits. Its `*` or brackets stay
   in sight, unless the terminal is so narrow that the column has no room for them and the "…".
