@@ -158,6 +158,24 @@ fn Timetable.turn(self, lift: Lift, blade: Blade) -> Int {
   2 * max(here.fit, max(here.remove, blade_is_free)) + 1
 }
 
+// Why the crane can't begin by finishing a turbine. `awaits` has the index of a blade that has to
+// come off another rotor first.
+pub type Obstacle = no_lifts | awaits(Size)
+
+// Moves one turbine's lifts to the front of the usual list.
+pub fn start_at(turbine: Name, usual: LiftList, farm: Board) -> LiftList {
+  here = usual.lifts.filter(lift => lift.slot.turbine == turbine)
+  if here.is_empty() { fail Obstacle.no_lifts }
+  for lift in here {
+    if farm.blades[lift.blade].now is :rotor(from) and from.turbine != turbine {
+      fail Obstacle.awaits(lift.blade)
+    }
+  }
+
+  elsewhere = usual.lifts.filter(lift => lift.slot.turbine != turbine)
+  LiftList { lifts: here + elsewhere, is_fewest: usual.is_fewest }
+}
+
 // The crane has to arrive for the first lift, and for each that isn't at the same turbine as the
 // one before.
 spec fn is_arrival(lifts: [Lift], at: Int) -> Bool {
