@@ -8,6 +8,28 @@ pub const example_file: [u8] = embed "../examples/farm.json"
 
 pub fn example_farm() -> Board { json.decode<Board>(example_file) }
 
+// The example's lift list after F, with the crane at WTG-06.
+pub const fixed_example_from_wtg_06 = """
+  7 lifts in 5 visits
+
+  Visit 1: WTG-06
+     1. Fit V-2118 at B, from the yard
+     2. Fit V-2119 at C, from the yard
+
+  Visit 2: WTG-02
+     3. Fit L-0977 at C, from the yard
+
+  Visit 3: WTG-04
+     4. Remove L-1165 from B, for WTG-03 C
+
+  Visit 4: WTG-03
+     5. Remove L-1190 from C, for WTG-04 B
+     6. Fit L-1165 at C, from WTG-04 B
+
+  Visit 5: WTG-04
+     7. Fit L-1190 at B, from WTG-03 C
+  """
+
 pub fn slot(turbine: Name, position: Position) -> Place { :rotor(Slot { turbine, position }) }
 
 pub fn turbine(name: Name) -> Turbine { Turbine { name, blade_type: "LM37", tolerance: 50 } }

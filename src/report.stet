@@ -1,7 +1,8 @@
 // The lift list, as a crew would read it.
-import ./board { Blade }
-import ./lifts { Lift }
+import ./board { Blade, Board }
+import ./lifts { Lift, LiftList, Obstacle }
 import ./survey { Survey }
+import ./units { Name }
 import ./wording
 
 pub type Kind = heading | warning | step
@@ -10,8 +11,26 @@ pub data Line { text: Text, kind: Kind = :step }
 
 const blank = Line { text: "" }
 
-pub fn lines(survey: Survey) -> List<Line> {
-  var out: List<Line> = [Line { text: wording.crane_work(survey.work), kind: :heading }]
+// `start` is the turbine where the crane stands, if the list should begin there.
+pub fn lines(survey: Survey, start: Name? = none) -> List<Line> {
+  turbine = start else return lines_of(survey.lift_list, survey)
+  started = lifts.start_at(turbine, survey.lift_list, survey.farm) catch obstacle {
+    var usual = lines_of(survey.lift_list, survey)
+    text = "Can't start at {turbine}: {reason(obstacle, survey.farm)}."
+    usual.insert(1, Line { text, kind: :warning })
+    return usual
+  }
+
+  lines_of(started, survey)
+}
+
+fn reason(obstacle: Obstacle, farm: Board) -> Text {
+  :awaits(index) = obstacle else return "it has no lifts"
+  "it can't be finished until {farm.blades[index].serial} is off {farm.blades[index].now.label()}"
+}
+
+fn lines_of(listed: LiftList, survey: Survey) -> List<Line> {
+  var out: List<Line> = [Line { text: wording.crane_work(listed.work()), kind: :heading }]
   for row, turbine in survey.farm.turbines {
     verdict = survey.rotors[row].verdict
     if verdict is :passes { continue }
@@ -19,7 +38,7 @@ pub fn lines(survey: Survey) -> List<Line> {
   }
 
   var number = 0
-  for index, visit in survey.lift_list.visits() {
+  for index, visit in listed.visits() {
     out.append([blank, Line { text: "Visit {index + 1}: {visit[0].slot.turbine}", kind: :heading }])
     for lift in visit {
       number += 1
@@ -54,4 +73,6 @@ fn is_hauled(blade: Blade) -> Bool {
   blade.now != blade.planned and blade.now is not :rotor(_) and blade.planned is not :rotor(_)
 }
 
-pub fn text(survey: Survey) -> Text { lines(survey).map(line => copy line.text).join("\n") }
+pub fn text(survey: Survey, start: Name? = none) -> Text {
+  lines(survey, start).map(line => copy line.text).join("\n")
+}

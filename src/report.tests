@@ -1,5 +1,6 @@
 import ./balance
-import ./farms { Few, Move, blade, find, full_farm, mixed_farm, move, slot }
+import ./quotes
+import ./farms { Few, Move, blade, example_farm, find, full_farm, mixed_farm, move, slot }
 
 test "the list numbers the lifts, groups them by visit and warns of rotors that won't pass" {
   var farm = full_farm(3)
@@ -35,6 +36,79 @@ test "the list numbers the lifts, groups them by visit and warns of rotors that 
 
 expect text(Survey.new(full_farm(1))) == "0 lifts in 0 visits"
 
+fn fixed_example() -> Board { quotes.fix_farm(example_farm()) }
+
+test "a list that starts at a turbine has its lifts first, and is numbered from 1" {
+  survey = Survey.new(fixed_example())
+  expect text(survey, "WTG-06") == farms.fixed_example_from_wtg_06
+  expect text(survey, "WTG-02") == text(survey)
+}
+
+test "the first visit removes a turbine's blades before it fits them" {
+  var farm = fixed_example()
+  move(edit farm, "V-2201", slot("WTG-05", :b))
+  listed = text(Survey.new(farm), "WTG-05")
+  expect listed.starts_with("""
+    11 lifts in 6 visits
+
+    Visit 1: WTG-05
+       1. Remove V-2201 from A, for WTG-05 B
+       2. Remove V-2202 from B, for WTG-05 A
+       3. Fit V-2201 at B, from WTG-05 A
+       4. Fit V-2202 at A, from WTG-05 B
+
+    Visit 2:
+    """)
+  visits = listed.lines().filter(line => line.starts_with("Visit"))
+  expect visits.map(line => between(line, ": ", "\n")).join(" ")
+    == "WTG-05 WTG-02 WTG-04 WTG-03 WTG-04 WTG-06"
+}
+
+test "a list that starts at a turbine keeps its warnings, and its moves with no crane" {
+  var farm = example_farm()
+  move(edit farm, "L-1041", :yard)
+  move(edit farm, "V-2203", slot("WTG-06", :b))
+  move(edit farm, "L-0990", :shop)
+  expect text(Survey.new(farm), "WTG-05") == """
+    3 lifts in 3 visits
+    WTG-01 won't pass afterward: incomplete
+    WTG-02 won't pass afterward: incomplete
+    WTG-03 won't pass afterward: over limit
+    WTG-04 won't pass afterward: over limit
+    WTG-05 won't pass afterward: incomplete
+    WTG-06 won't pass afterward: incomplete
+
+    Visit 1: WTG-05
+       1. Remove V-2203 from C, for WTG-06 B
+
+    Visit 2: WTG-01
+       2. Remove L-1041 from A, for the yard
+
+    Visit 3: WTG-06
+       3. Fit V-2203 at B, from WTG-05 C
+
+    With no crane
+          Take L-0990 from the yard to the repair shop
+    """
+}
+
+test "a list that can't start at a turbine is the usual one, with the reason under its heading" {
+  var farm = fixed_example()
+  if each(false, true) { move(edit farm, "L-0977", :yard) }  // That adds a warning.
+  (start, why): (Name, Str) = each(
+    ("WTG-01", "it has no lifts."),
+    ("WTG-03", "it can't be finished until L-1165 is off WTG-04 B."),
+    ("WTG-04", "it can't be finished until L-1190 is off WTG-03 C."),
+  )
+  survey = Survey.new(farm)
+  usual = text(survey)
+  (heading, some(rest)) = usual.cut('\n') else panic("it has lifts")
+  expect text(survey, start) == "{heading}\nCan't start at {start}: {why}\n{rest}"
+}
+
+expect text(Survey.new(full_farm(1)), "T1")
+  == "0 lifts in 0 visits\nCan't start at T1: it has no lifts."
+
 // The part of a line that's between these two pieces of text.
 fn between(line: Str, start: Str, end: Str) -> Text {
   rest = line.cut_text(start).1 else panic("{line} has no {start}")
@@ -45,7 +119,8 @@ test "a crew that reads only the printed list ends with the plan, in the work th
   moves: List<Move>,
 ) {
   farm = mixed_farm(moves)
-  printed = text(Survey.new(farm))
+  start: Name? = each(none, "T1", "T2", "T3")
+  printed = text(Survey.new(farm), start)
   var places = Map<Text, Text>(), turbine = "", lift_count = 0, visit_count = 0
   for each in farm.blades { places[each.serial] = each.now.label() }
 
