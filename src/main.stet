@@ -1,4 +1,4 @@
-// blades FILE [--lifts]
+// blades FILE [--lifts [--from NAME]]
 //
 // Sorts a wind farm's blades into balanced sets of three, on a board that's kept in FILE.
 import cli
@@ -14,15 +14,17 @@ import ./report
 import ./storage { Saved }
 import ./styles
 import ./survey { Survey }
+import ./units { Name }
 import ./view { Screen }
 
 // Sorts turbine blades into balanced sets of three, on a board that's kept in FILE.
 data Options {
   file: cli.File,
   lifts: Bool,  // print the lift list and exit
-}
+  from: Text?,  // with --lifts, start at this turbine
+} where lifts or from is none, "--from needs --lifts"
 
-Options is cli.Cli { file as "FILE" }
+Options is cli.Cli { file as "FILE", from as "--from NAME" }
 
 // **Two ways to write.** A save first checks that nobody else has changed the file, and a copy only
 // takes a name that's free.
@@ -119,6 +121,25 @@ fn save_at_end(edit saved: Saved, path: Path, farm: Board) -> Bool {
   true
 }
 
+// Reads a name as a form does, and returns none unless it's a turbine's.
+fn find_turbine(farm: Board, typed: Str) -> Name? {
+  names = farm.turbines.map(turbine => copy turbine.name)
+  name = try units.read_name(typed, names)
+  if names.has(name) { name } else { none }
+}
+
+// Returns the exit code.
+fn print_lifts(take farm: Board, from: Text?) -> u8 {
+  var start: Name? = none
+  if from is some(typed) {
+    start = find_turbine(farm, typed)
+    if start is none { return io.report(1, "blades: there's no turbine {typed}") }
+  }
+
+  Console.print(report.text(Survey.new(farm), start))
+  0
+}
+
 fn main() -> u8 {
   options = cli.read<Options>("blades") catch e { return cli.report(e) }
   path = options.file.path()
@@ -128,8 +149,7 @@ fn main() -> u8 {
 
   if options.lifts {
     if not saved.has_file() { return io.report(1, "blades: there's no such board") }
-    Console.print(report.text(Survey.new(farm)))
-    return 0
+    return print_lifts(farm, options.from)
   }
 
   var state = State { screen: Screen { app: App.new(farm) }, saved }

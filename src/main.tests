@@ -128,6 +128,54 @@ test "--lifts prints the list with no terminal, and doesn't take a missing file 
   expect main() == 0 and Stdout.out == "0 lifts in 0 visits\n"
 }
 
+// Runs main again on farm.json, and returns its exit code and what it printed.
+fn run_with(options: [Str]) -> (u8, Text) {
+  Env.arguments = ["farm.json"]
+  for option in options { Env.arguments.push(option) }
+  Stdout.out.clear()
+  code = main()
+  (code, Stdout.out.utf8_lossy())
+}
+
+test "--from starts the printed list at a turbine, and leaves the file as it was" {
+  run_as_written()
+  Fs.files["farm.json"] = example_file
+  Stdin.after(1s, "Fq")
+  expect main() == 0
+  files = copy Fs.files
+  (_, usual) = run_with(["--lifts"])
+
+  expect run_with(["--lifts", "--from", each("wtg-06", " WTG-06 ")])
+    == (0, farms.fixed_example_from_wtg_06 + "\n")
+  expect run_with(["--lifts", "--from", "WTG-02"]) == (0, usual)
+  expect run_with(["--lifts", "--from", "wtg-01"])
+    == (0, usual.replace("5 visits\n", "5 visits\nCan't start at WTG-01: it has no lifts.\n"))
+  expect run_with(["--lifts"]) == (0, usual) and Fs.files == files
+}
+
+test "--from takes a name that looks like a turbine's, as a form does" {
+  run_as_written()
+  var farm = full_farm(1)
+  farm.revise_turbine(0, farms.turbine("CÔTE 1"))
+  Fs.files["farm.json"] = storage.encode(farm).into_bytes()
+  expect run_with(["--lifts", "--from", "co\u{302}te\u{a0}1"])
+    == (0, "0 lifts in 0 visits\nCan't start at CÔTE 1: it has no lifts.\n")
+}
+
+test "--from refuses a turbine that isn't on the board, and names it" {
+  run_as_written()
+  Fs.files["farm.json"] = example_file
+  (typed, shown): (Str, Str) = each(("WTG-99", "WTG-99"), ("WTG-0", "WTG-0"), ("", `""`))
+  expect run_with(["--lifts", "--from", typed]) == (1, "")
+  expect Log.lines == ["blades: there's no turbine {shown}"]
+}
+
+test "--from is refused without --lifts, and opens no board" {
+  start_with_a_farm()
+  expect run_with(["--from", "T1"]) == (2, "")
+  expect Log.lines.any(line => line.contains("--from needs --lifts"))
+}
+
 test "Alt-D in a form deletes a word, and not the blade" {
   start_with_a_farm()
   Stdin.after(1s, "e\x01\x1bd" + "99\r\r\r\r\x03")
