@@ -40,6 +40,7 @@ const key_list: List<(Text, Text)> = [
   ("F", "apply the first fix for every rotor that has one"),
   ("y, r", "send the blade to the yard, or the repair shop"),
   ("l", "show the lift list"),
+  ("L", "show the lift list, starting at this turbine"),
   ("t, b", "add a turbine, or a blade that's in this place now"),
   ("e, E", "edit the blade, or the turbine"),
   ("d, D", "delete the blade, or the turbine"),
@@ -65,7 +66,7 @@ pub type Dialog =
   | form(Form)
   | spares(Picker)
   | fixes(FixList)
-  | lift_list(Frozen<List<report.Line>>)
+  | lift_list(Frozen<List<report.Line>>, opener: Char)
   | help
 
 pub data Screen { app: App, dialog: Dialog? = none }
@@ -86,7 +87,7 @@ pub fn show(edit screen: Screen) {
     :form(form) => form.show(edit screen.app)
     :spares(spares) => spares.show(edit screen.app)
     :fixes(fixes) => fixes.show(edit screen.app)
-    :lift_list(lines) => lift_list(lines.value)
+    :lift_list(lines, opener) => lift_list(lines.value, opener)
     :help => help()
   }
 
@@ -212,7 +213,7 @@ fn bottom_line() {
 }
 
 // Returns whether the dialog has closed.
-fn lift_list(lines: [report.Line]) -> Bool {
+fn lift_list(lines: [report.Line], opener: Char) -> Bool {
   var is_closed = false
   ui.dialog("lifts", "Lift list", width: :percent(100), height: :percent(100), () => {
     ui.scroll_list(
@@ -221,7 +222,7 @@ fn lift_list(lines: [report.Line]) -> Bool {
       row => ui.text(lines[row].text, style: styles.line(lines[row].kind)),
     )
     ui.label("↑ ↓ scroll   Esc close", style: styles.muted)
-    is_closed = is_dismissed('l')
+    is_closed = is_dismissed(opener) or ui.is_pressed(:char('l'))
   })
 
   is_closed
@@ -270,7 +271,11 @@ fn planning_keys(edit screen: Screen) {
   }
 
   if ui.is_pressed(:char('l')) {
-    screen.dialog = :lift_list(Frozen.of(report.lines(state.survey.value)))
+    screen.dialog = :lift_list(Frozen.of(report.lines(state.survey.value)), 'l')
+  }
+
+  if ui.is_pressed(:char('L')) and lifts_from_here(edit state) is some(lines) {
+    screen.dialog = :lift_list(Frozen.of(lines), 'L')
   }
 
   if ui.is_pressed(:char('F')) { state.fix_farm() }
@@ -281,6 +286,16 @@ fn planning_keys(edit screen: Screen) {
   if ui.is_pressed(:char('X')) { state.discard_plan() }
   if ui.is_pressed(:char('u')) { state.undo() }
   if ui.is_pressed(:char('U')) { state.redo() }
+}
+
+// Returns none, and says why, if the cursor isn't on a rotor.
+fn lifts_from_here(edit state: App) -> List<report.Line>? {
+  row = state.turbine_here() else {
+    state.warn("Point to a rotor to start the lift list there.")
+    return none
+  }
+
+  report.lines(state.survey.value, state.survey.farm.turbines[row].name)
 }
 
 fn entry_keys(edit screen: Screen) {
