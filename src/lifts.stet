@@ -95,6 +95,14 @@ spec fn ends_as_planned(lifts: [Lift], blades: [Blade]) -> Bool {
   }
 }
 
+// It has just the lifts that the plan needs, each once, and removes before it fits.
+pub spec fn is_sound(lifts: [Lift], blades: [Blade]) -> Bool {
+  has_only_needed_lifts(lifts, blades)
+    and has_every_needed_lift(lifts, blades)
+    and has_no_repeats(lifts)
+    and removes_before_fitting(lifts, blades)
+}
+
 pub fn plan(farm: Board) -> LiftList {
   // **No idle lifts.** A blade that ends where it began is never lifted.
   claim has_only_needed_lifts(result.lifts, farm.blades)
@@ -162,8 +170,52 @@ fn Timetable.turn(self, lift: Lift, blade: Blade) -> Int {
 // come off another rotor first.
 pub type Obstacle = no_lifts | awaits(Size)
 
+spec fn is_changed(blade: Blade, turbine: Name) -> Bool {
+  blade.now != blade.planned
+    and (slot_at(blade.now)?.turbine == turbine or slot_at(blade.planned)?.turbine == turbine)
+}
+
+spec fn comes_from_another_rotor(blade: Blade, turbine: Name) -> Bool {
+  blade.now is :rotor(from)
+    and blade.planned is :rotor(to)
+    and from.turbine != turbine
+    and to.turbine == turbine
+}
+
 // Moves one turbine's lifts to the front of the usual list.
 pub fn start_at(turbine: Name, usual: LiftList, farm: Board) -> LiftList {
+  proved require is_sound(usual.lifts, farm.blades)
+
+  // **Refused only for a true reason.**
+  claim succeeds
+    == ((any blade in farm.blades { is_changed(blade, turbine) })
+      and every blade in farm.blades { not comes_from_another_rotor(blade, turbine) })
+  claim if fails Obstacle.no_lifts {
+    every blade in farm.blades { not is_changed(blade, turbine) }
+  }
+
+  claim if fails Obstacle.awaits(index) {
+    index < farm.blades.size and comes_from_another_rotor(farm.blades[index], turbine)
+  }
+
+  // **The same lifts,** each once. The turbine's come first, and the order is otherwise as usual.
+  claim if succeeds {
+    is_permutation(result.lifts, usual.lifts) and has_no_repeats(result.lifts)
+  }
+
+  claim if succeeds {
+    result.lifts
+      == usual.lifts.filter(lift => lift.slot.turbine == turbine)
+        + usual.lifts.filter(lift => lift.slot.turbine != turbine)
+  }
+
+  // **Just as safe.** It removes first, a crew can follow it, and the rotors are then as planned.
+  claim if succeeds {
+    is_sound(result.lifts, farm.blades)
+      and (every at in 0..result.lifts.size { can_be_done(result.lifts, at, farm.blades) })
+      and ends_as_planned(result.lifts, farm.blades)
+  }
+
   here = usual.lifts.filter(lift => lift.slot.turbine == turbine)
   if here.is_empty() { fail Obstacle.no_lifts }
   for lift in here {
@@ -173,6 +225,7 @@ pub fn start_at(turbine: Name, usual: LiftList, farm: Board) -> LiftList {
   }
 
   elsewhere = usual.lifts.filter(lift => lift.slot.turbine != turbine)
+  proof can_be_followed(here + elsewhere, farm.blades)
   LiftList { lifts: here + elsewhere, is_fewest: usual.is_fewest }
 }
 

@@ -48,6 +48,15 @@ claim before storage.keep_copy(path, _) {
   any cli.read<Options>(_, _, _, _, _) returned options { path == options.file.path() }
 }
 
+// **Printing writes nothing.** With --lifts, neither of the two ways to write is used.
+claim before Saved.update(_, _) {
+  any cli.read<Options>(_, _, _, _, _) returned options { not options.lifts }
+}
+
+claim before storage.keep_copy(_, _) {
+  any cli.read<Options>(_, _, _, _, _) returned options { not options.lifts }
+}
+
 // How long the program has to finish after a signal such as SIGTERM.
 const time_to_stop = 5s
 

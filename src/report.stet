@@ -30,6 +30,9 @@ fn reason(obstacle: Obstacle, farm: Board) -> Text {
 }
 
 fn lines_of(listed: LiftList, survey: Survey) -> List<Line> {
+  // **A true heading.** It counts the list that's below it.
+  claim result.size > 0 and result[0].text == wording.crane_work(listed.work())
+
   var out: List<Line> = [Line { text: wording.crane_work(listed.work()), kind: :heading }]
   for row, turbine in survey.farm.turbines {
     verdict = survey.rotors[row].verdict

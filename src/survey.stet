@@ -17,6 +17,7 @@ pub type Survey {
   claim @rotors.size == @farm.turbines.size
   claim every row, turbine in @farm.turbines { @rotors[row] == balance.judge(@farm, turbine) }
   claim @lift_list == lifts.plan(@farm)
+  claim lifts.is_sound(@lift_list.lifts, @farm.blades)
   claim @work == @lift_list.work()
   // **Listed once.** The yard and the shop list each of their blades once, and no others.
   claim lists_once(@yard, @farm, :yard) and lists_once(@shop, @farm, :shop)

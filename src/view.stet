@@ -290,6 +290,10 @@ fn planning_keys(edit screen: Screen) {
 
 // Returns none, and says why, if the cursor isn't on a rotor.
 fn lifts_from_here(edit state: App) -> List<report.Line>? {
+  // **Only a view.** It leaves the board as it is.
+  claim state.survey == (old state).survey
+  claim (result is none) == ((old state).turbine_here() is none)
+
   row = state.turbine_here() else {
     state.warn("Point to a rotor to start the lift list there.")
     return none
