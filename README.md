@@ -8,6 +8,7 @@ turns the plan into a list of lifts.
     cp examples/farm.json tmp/farm.json
     tmp/main tmp/farm.json            # the board, which fits a terminal of 80 by 24
     tmp/main tmp/farm.json --lifts    # prints the lift list
+    tmp/main tmp/farm.json --lifts --from WTG-06    # the same, starting at that turbine
 
 Name a file that doesn't exist to start an empty board. Changes are saved as you make them.
 
@@ -25,6 +26,7 @@ has been fitted. L-1165, which hung there, is then in the yard until its own mov
 | `F` | Apply the first fix for every rotor that has one |
 | `y`, `r` | Send the blade to the yard, or the repair shop |
 | `l` | Show the lift list |
+| `L` | Show the lift list, starting at this turbine |
 | `t`, `b` | Add a turbine, or a blade that's in this place now |
 | `e`, `E` | Edit the blade, or the turbine |
 | `d`, `D` | Delete the blade, or the turbine |
@@ -36,6 +38,12 @@ has been fitted. L-1165, which hung there, is then in the yard until its own mov
 The board shows the plan, and `*` marks a blade that has yet to be moved. A blade's static moment is
 its mass times its balance point, **measured from the rotor's axis**. A rotor's imbalance is the
 vector sum of its three moments, 120° apart, in kg·m. NOTES.md has the other rules.
+
+## Starting where the crane stands
+`L` and `--from` put all of one turbine's lifts first, as visit 1, and the other visits follow in
+their usual order. That can't be done if the turbine has no lifts, or **if it's to get a blade from
+another rotor,** which has to come off there first. You then get the usual list, with "Can't start
+at" and the reason under its heading. The choice isn't saved, and changes no count on the board.
 
 ## Fixes
 A fix changes the plan so that a rotor passes, and so does any other rotor that it touches.
@@ -121,6 +129,17 @@ wording the notices, and that Enter applies the row that's selected.
 That no order needs fewer visits is only tested, against exhaustive searches on small farms. If some
 30 or more turbines all exchange blades, the search may stop early. The list is still safe, and the
 count says "fewer may do". Moves between the yard and the shop are only tested too.
+
+**A list that starts at a turbine**
+- It has the usual list's lifts, each once: that turbine's, and then the rest, both in their usual
+  order. All that's proved of the lift list above holds for it too.
+- It's refused exactly when the plan changes none of the turbine's blades, or brings it one from
+  another rotor, and the reason that's found is true.
+- Its heading is worded from its own counts of lifts and visits.
+- Working out the list for `L` leaves the board as it is, and `--lifts` writes no file.
+
+The rest is only tested: that it has as many visits as the usual list, finding the turbine from the
+cursor or its name, giving the usual list after a refusal, the wording, and the dialog's keys.
 
 **What the screen and the printed list are drawn from**
 - The verdicts, lifts and counts are always those of the board that they're kept with, and the yard
