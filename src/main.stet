@@ -22,7 +22,7 @@ data Options {
   file: cli.File,
   lifts: Bool,  // print the lift list and exit
   from: Text?,  // with --lifts, start at this turbine
-} where lifts or from is none, "--from needs --lifts"
+}
 
 Options is cli.Cli { file as "FILE", from as "--from NAME" }
 
@@ -151,6 +151,12 @@ fn print_lifts(take farm: Board, from: Text?) -> u8 {
 
 fn main() -> u8 {
   options = cli.read<Options>("blades") catch e { return cli.report(e) }
+
+  // A `where` on Options could say this, but `stet needs` would lose track of which file is used.
+  if options.from is not none and not options.lifts {
+    return cli.report(cli.invalid("blades", "--from needs --lifts"))
+  }
+
   path = options.file.path()
   (farm, saved) = storage.load(path) catch e {
     return io.report(1, "blades: can't read the board: {e}")
