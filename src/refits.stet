@@ -174,6 +174,8 @@ fn closest_set(
     spec before_a = to_beat(best, tolerance)
     for j, b in for_b {
       invariant to_beat(best, tolerance) <= before_a
+
+      // No blade that's been tried or skipped at B can make a better set with this one at A.
       invariant every done in 0..j {
         every c in for_c { not can_reach(a, for_b[done], c, to_beat(best, tolerance)) }
       }
