@@ -73,7 +73,13 @@ To write that copy, the program's limits in package.stet let it edit any file th
 narrower limit names a file beside yours. "Saving" below says what it really writes.
 
 ## What's proved
-These hold for every call that returns. Nothing proves that the program can't panic or hang.
+The proofs cover what the program works out. Nothing proves that it can't crash or hang.
+
+**What you see and press is only tested:** that a key or a form asks for the right thing, and that
+the screen and the printed list show the answer faithfully. That includes each line that a crew
+reads, the warnings of rotors that won't pass, and every message. Tests read the screen against its
+board after generated keys, and follow the printed list on generated plans and on a farm of 1,000
+turbines.
 
 **The board**
 - Each blade has one place now and one in the plan, and no position holds two blades.
@@ -85,23 +91,22 @@ These hold for every call that returns. Nothing proves that the program can't pa
   there in the yard. It changes no blade's plan, and records no other blade as fitted.
 - Every change keeps the board from before it. Undo brings that back, and redo reverses an undo.
 
-That a key or a form asks for the right change is only tested. So is that a change reaches the board
-that's shown, except for a move, for a fix and for the blade whose move is marked as done. The proofs
-tell blades apart by the bytes of their serials. Refusing a serial that merely looks like another is
-only tested.
+A move, a fix and a blade that's marked as done are proved to reach the board that's shown. For
+other changes, that's only tested. To the proofs, a serial that's spelled two ways is two blades.
+It's only tested that a form refuses a second spelling that differs just in the kind of space, in
+invisible characters or in how an accent is encoded. One with another kind of hyphen is accepted.
 
 **Rotors and spares**
 - A rotor passes exactly when it has three blades of its turbine's type within its tolerance, and
   any other verdict gives a true reason. Its imbalance is exact, then rounded up to 0.1 kg·m. In a
   set that passes, no two moments differ by more than 1.155 tolerances.
 - The ranking offers each yard blade of the right type once, and no other.
-- A spare's imbalance and verdict are those of three different blades: itself, those that stay on
-  the rotor, and those that it names for any other gaps, which are spares or the blade that it
-  replaces. No other choice of those would give a lower figure, and it has no figure only if there
-  are too few of them to complete the rotor.
-- No spare is ranked above one that could reach a lower figure. Ties go as NOTES.md says.
+- A spare's imbalance and verdict are those that the rotor would have with it. Any other gaps are
+  taken to be filled as well as they can be, from the other spares and the blade that it replaces.
+  It has no imbalance only if there are too few of those to complete the rotor.
+- No spare is ranked above one that could reach a lower imbalance. Ties go as NOTES.md says.
 
-The extra crane work beside each spare comes from a cache, which is only tested.
+The extra crane work beside each spare is only tested.
 
 **Fixes**
 - Each fix that's listed is one of the three kinds, and a rotor's list is empty only if no choice of
@@ -109,22 +114,23 @@ The extra crane work beside each spare comes from a cache, which is only tested.
 - After a fix or `F`, every rotor that has changed passes, and so does every one that passed before.
   Only the plan changes, and no blade enters or leaves the repair shop.
 - A listed fix's imbalances and crane work are those of the board that applying it gives, and the
-  list is in order of those figures.
-- After `F`, no rotor that fails has a fix.
-- From the places that it's given, the search for a rotor's blades finds those with the lowest
-  imbalance.
+  list is in order of visits, then lifts, then the higher of its imbalances.
+- `F` either changes nothing, or leaves no failing rotor that has a fix. That it finishes the job
+  unless a signal stops it is only tested.
+- The search for yard blades to fill given positions finds those with the lowest imbalance.
 
-The rest is only tested, against trying every move on small farms: that each choice of positions has
-one fix, that the ten are the best, that ties go as NOTES.md says, that a spare keeps the position
-where it hangs, and that `F` takes the first fix of each rotor in turn. So are drawing the list,
-wording the notices, and that Enter applies the row that's selected.
+**That the fixes are the best ones is only tested,** against trying every move on small farms. That
+covers which ten are listed, the yard blades that each takes, ties, and that `F` takes each rotor's
+first fix. If some 16 or more turbines already exchange blades, `F` can take a costlier fix with no
+warning (see REVIEWS.md).
 
 **The lift list**
 - It never fits a blade before it has been removed from its old rotor, or before the blade in its
   way has. A crew can do each lift in turn, and every rotor is then as planned.
 - A blade that ends where it began is never lifted. Any other is removed once if it starts on a
   rotor, and fitted once if it ends on one.
-- The lifts counted are the list's, and the visits counted are its unbroken stays at one turbine.
+- Its heading is made from its own counts of lifts and visits. A visit is an unbroken stay at one
+  turbine.
 
 That no order needs fewer visits is only tested, against exhaustive searches on small farms. If some
 30 or more turbines all exchange blades, the search may stop early. The list is still safe, and the
@@ -135,45 +141,42 @@ count says "fewer may do". Moves between the yard and the shop are only tested t
   order. All that's proved of the lift list above holds for it too.
 - It's refused exactly when the plan changes none of the turbine's blades, or brings it one from
   another rotor, and the reason that's found is true.
-- Its heading is worded from its own counts of lifts and visits.
 - Working out the list for `L` leaves the board as it is, and `--lifts` writes no file.
 
-The rest is only tested: that it has as many visits as the usual list, finding the turbine from the
-cursor or its name, giving the usual list after a refusal, the wording, and the dialog's keys.
+It's only tested that `L` and `--from` give this list for the turbine that you chose, or the usual
+list after a refusal, and that it has as many visits as the usual list.
 
-**What the screen and the printed list are drawn from**
-- The verdicts, lifts and counts are always those of the board that they're kept with, and the yard
-  and the shop list each of their blades once, and no other.
+**The figures behind the screen**
+- The verdicts, the lift list and the crane's counts are never out of date with the board on screen.
+- The yard and the shop list each of their blades once, and no other.
 - Working out a move's effect in advance gives the figures of the board after that move.
 
-Drawing and wording them is only tested. Tests read the screen against its board after generated
-keys, and follow the printed list on generated plans and on a farm of 1,000 turbines.
-
 **Saving**
-- An ordinary save only goes to the file that was opened, and the only file that's opened is the one
-  that you named.
-- A save writes only the board, and asks to replace just the bytes that this program last read or
-  tried to write.
-- A save only succeeds if that write did, or it has just read the same board from the file, or
-  nothing has been saved yet and the board is as it was opened. After one that fails, the board
-  doesn't count as saved.
+- An ordinary save writes only the board, and only to the file that you named.
+- It writes only on condition that the file still holds what this program last read or tried to
+  write.
+- A save only succeeds if the board has just been written to the file or found there, or if it's
+  still as you opened it and nothing has been saved. After one that fails, the board doesn't count
+  as saved.
 - A copy is tried exactly when the last save fails, and the board is printed exactly when the copy
   fails too.
-- The copy is the only other write. It has the board that the save was given, and asks for a file
-  that doesn't exist yet, under each number in turn until one is free.
+- The copy is the only other write. It has the same board, and takes the lowest number that's free.
 
-The rest is only tested: reading the board back, saving after each change and at each kind of
-ending, how a copy's name is spelled, the messages and the retry, a failing disk, a kill or a power
-cut during a save, and two planners at once. If another kind of program, such as an editor, writes
-the file in the instant of a save, its write can be lost. On a shared folder with no hard links,
-that can also happen to a file that it creates under a copy's name in the instant of the copy.
+**That a save is made at all is only tested,** both after each change and at each kind of ending. If
+the program is stopped while `f` still has over 5 seconds of work to do, there's no last save and no
+copy (see REVIEWS.md). Also only tested are reading the board back, a copy's name, the retry, a
+failing disk, a kill or a power cut during a save, and two planners at once.
+
+If another kind of program, such as an editor, writes the file in the instant of a save, its write
+can be lost. On a shared folder with no hard links, that can also happen to a file that it creates
+under a copy's name in the instant of the copy.
 
 **A refused file**
 - A mistake that's named is really among the file's turbines and blades. One is always found if a
   serial or a turbine's name is repeated, a position holds two blades, or a blade's turbine is
   missing.
 
-Reading those from the file, and wording the message, are only tested.
+Reading the turbines and blades from the file is only tested.
 
 ## What's checked at run time
 Entered names and figures are checked against their limits, and a file that's opened against those
