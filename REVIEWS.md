@@ -73,3 +73,78 @@ Each was seen, and none breaks a written rule.
   WTG-04 B in examples/farm.json. `L` on WTG-03 is refused too, though starting there would take the
   same three visits. So a crane that stands at WTG-03 is sent away and brought back. This is the open
   question in NOTES.md.
+
+## 2027-01-08, of 5642cf9
+Two more bugs, both of which lose work. The code hasn't changed since the review above.
+
+### What was tried
+All of it was run on the built program, mostly where that review hadn't looked.
+- Two planners who make the same change, or different ones, and then undo it. That's bug 3.
+- An unsaved board under a real shell: closing its window, Ctrl-C three times, and Ctrl-Z followed by
+  `kill`, `bg`, `exit` or closing. Each left one copy. A terminal that has stalled is bug 4.
+- A read-only file, a read-only folder, a write that's cut short by a size limit, a missing folder, a
+  broken link, a hard link and a very long file name. Each save that failed was reported. A disk
+  that's really full wasn't tried.
+- Files with repeated or unknown keys, too many decimals or UTF-16, and a board read from a pipe.
+- 160 tangled plans of 8 to 15 turbines against a separate model of the fewest visits, and `f`'s
+  figures on 60 of them. All agreed.
+- `F` on 12 farms of 100 to 1,000 turbines with scattered masses. The slowest took 13 seconds.
+- Long names in tables and lists that are scrolled, pasting a spreadsheet's cells into a form, an
+  empty board, and resizing while a blade is held.
+
+### Bug 3: one planner's undo erases what another has saved
+**Input.** Copy examples/farm.json, and open the copy in two terminals.
+1. In the first, press `F` and `q`. `--lifts` now prints 7 lifts in 5 visits.
+2. In the second, press `F` to see what it would do. Wait a second, and press `u` and `q`.
+
+**Right answer.** The file keeps the first planner's 7 lifts. The second never opened that plan, and
+someone else has changed the file, so it isn't theirs to overwrite (rule 7). That's what happens if
+they press `r` in place of `F`.
+
+**What it did.** The second screen says NOT SAVED for a quarter of a second. After `u`, the file has
+**0 lifts in 0 visits**. Both exit with code 0, and there's no copy. It takes the same change on both
+boards, and `r` or `M` on both does it too. With `M`, the record that the work was done is lost, and
+the file lists all 7 lifts again.
+
+### Bug 4: stopping the program while its terminal has stalled loses an unsaved board
+**Input.** The terminal stops taking output, as one that hangs does, and the planner presses a few
+more keys and then stops the program with `kill`. Run this beside a copy of examples/farm.json.
+
+    import os, pty, signal, time
+    pid, terminal = pty.fork()
+    if pid == 0:
+        os.execve("./main", ["main", "farm.json"], {"TERM": "xterm"})
+    def read_until(text, shown=b""):
+        while text not in shown:
+            shown += os.read(terminal, 4096)
+    read_until(b"quit")
+    with open("farm.json", "a") as file:
+        file.write(" ")
+    os.write(terminal, b"r")
+    read_until(b"NOT SAVED")
+    for key in [b"l", b"q"] * 10:  # Nothing reads the screen from here on.
+        os.write(terminal, key)
+        time.sleep(0.1)
+    os.kill(pid, signal.SIGTERM)
+    time.sleep(8)
+    os.close(terminal)
+    os.waitpid(pid, 0)
+
+**Right answer.** farm.json.unsaved-1 has L-1041 bound for the shop, as the screen and README.md
+promise when you "stop the program" (rule 7). The disk is fine, and nothing slow is being worked out.
+
+**What it did.** It ended by the signal with no copy, so all that was unsaved is lost. SIGHUP does
+the same. There is a copy if the stalled terminal is closed instead, or recovers 2 seconds after the
+signal. Bug 2 has the same result, but this needs no unusual board.
+
+### For the owner to decide
+Each was seen, and none breaks a written rule.
+- **A blade can leave the repair shop as a side effect.** Put one from the shop on a rotor by hand,
+  and then choose a spare for that position. The first goes to the yard, among the spares, and the
+  list tells the crew to take it out of the shop. The notice only says "to the yard".
+- **In a folder that's missing or read-only, the screen promises a copy that can't be made.** It says
+  "If you leave, look in …unsaved-1". Only README.md says that the board is printed instead, which
+  closing the terminal would lose. A mistyped folder opens as an empty board, with no warning until
+  the first change.
+- **A private board's copy isn't private.** A file with mode 600 got a copy with mode 644.
+- **A save parts a file from its hard links.** The other name keeps the old board, with no warning.
