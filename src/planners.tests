@@ -290,3 +290,49 @@ test "two unsaved planners who leave at once each get a copy of their own" with 
     }
   })
 }
+
+fn press_slowly(planner: HostProcess, keys: Str) {
+  for key in keys.chars {
+    planner.type_text("{key}")
+    pause()
+  }
+}
+
+// Two planners open the file, and the first presses this key and quits. Returns the second.
+fn start_behind_a_colleague(key: Str) -> HostProcess {
+  (first, second) = (start(), start())
+  pause()
+  press_slowly(first, key + "q")
+  expect first.wait_for_exit(5s) == 0
+  second
+}
+
+fn crane_work_in(file: Str) -> Text { run_command("{file} --lifts").stdout.lines()[0] }
+
+test "a planner who makes a colleague's saved plan too never writes over it" with scenarios {
+  keys = each("Fu", "F", "Fr")
+  scenarios.run(main.main, autostart: false, () => {
+    write_file("farm.json", example_file)
+    planner = start_behind_a_colleague("F")
+    theirs = read_file("farm.json")
+    press_slowly(planner, keys)
+    is_unsaved = keys == "Fr"
+    expect planner.terminal_output().contains("NOT SAVED") == is_unsaved
+    expect leave(planner, :quit) == Int(is_unsaved)
+    expect read_file("farm.json") == theirs and crane_work_in("farm.json") == "7 lifts in 5 visits"
+    expect (read_file("farm.json.unsaved-1") is not none) == is_unsaved
+    if is_unsaved {
+      expect crane_work_in("farm.json.unsaved-1") == "8 lifts in 6 visits"
+    }
+  })
+}
+
+test "an undo doesn't bring back work that a colleague has marked as done" with scenarios {
+  scenarios.run(main.main, autostart: false, () => {
+    write_file("farm.json", example_file)
+    press_slowly(start(), "Fq")
+    planner = start_behind_a_colleague("M")
+    press_slowly(planner, "Mu")
+    expect leave(planner, :quit) == 0 and crane_work_in("farm.json") == "0 lifts in 0 visits"
+  })
+}
