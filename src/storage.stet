@@ -47,14 +47,16 @@ pub fn Saved.holds(self, farm: Board) -> Bool {
 
 // Fails with `changed` if someone else has written the file, so that their work isn't overwritten.
 pub fn Saved.update(edit self, farm: Board) {
-  // **Only this board.** That's all that it writes, and only over bytes that it has read or
-  // written.
+  // **Only this board.** That's all that it writes, and only over its own bytes.
   claim before Snapshot.replace_if_unchanged(seen, to, written) {
-    to == old @path
-      and written == encode(farm).bytes
-      and (seen.bytes == (old @snapshot).bytes
-        or (seen.bytes is not none and seen.bytes == old @unconfirmed))
+    to == old @path and written == encode(farm).bytes and seen.bytes == (old @snapshot).bytes
   }
+
+  // **Never a colleague's.** Bytes only become its own by its writing them.
+  claim @snapshot.bytes == (old @snapshot).bytes
+    or (@snapshot.bytes == encode(farm).bytes
+      and Snapshot.replace_if_unchanged called
+      and every Snapshot.replace_if_unchanged failed e { e.reason is not :changed })
 
   // **No silent failure.** It only succeeds if it wrote the board, or has just read it from the
   // file, or the board is as it was opened, so that there's no work to lose.

@@ -163,6 +163,56 @@ test "whatever happens to the file, a save succeeds only if it has the planner's
   }
 }
 
+type Seat = Int where 0 <= it <= 2
+type Turn = save(Seat, Turbines) | save_with_no_room(Seat, Turbines) | reopen(Seat)
+type Turns = List<Turn> where it.size <= 16
+
+// What an onlooker knows of one planner. `own` is what they opened or last put in the file, and
+// `has_matched` is whether their work has ever been found in a colleague's save.
+data Planner {
+  saved: Saved,
+  opened: Board,
+  own: List<u8>?,
+  has_saved: Bool = false,
+  has_matched: Bool = false,
+}
+
+fn Planner.new() -> Planner {
+  (farm, saved) = load(path)
+  Planner { saved, opened: farm, own: on_disk() }
+}
+
+fn Planner.expect_fair_save(edit self, farm: Board, has_room: Bool) {
+  before = on_disk()
+  may_write = before == @own and not @has_matched
+  Fs.free_bytes = if has_room { 1_000_000 } else { 0 }
+  var is_safe = true
+  @saved.update(farm) catch _ { is_safe = false }
+
+  if on_disk() != before {
+    expect may_write and on_disk() == encode(farm).bytes
+    (@own, @has_saved) = (on_disk(), true)
+  }
+
+  has_work = @has_saved or farm != @opened
+  expect is_safe == (on_disk() == encode(farm).bytes or not has_work)
+  expect is_safe or not (may_write and has_room)
+  if is_safe and has_work and not may_write { @has_matched = true }
+}
+
+test "however planners take turns, none writes over another's save, or is warned for nothing" (
+  turns: Turns,
+) {
+  var planners = List.filled_by(3, _ => Planner.new())
+  for turn in turns {
+    match turn {
+      :save(seat, count) => planners[seat].expect_fair_save(full_farm(count), true)
+      :save_with_no_room(seat, count) => planners[seat].expect_fair_save(full_farm(count), false)
+      :reopen(seat) => planners[seat] = Planner.new()
+    }
+  }
+}
+
 test "someone who only looks at a board isn't warned when another planner saves it" {
   var reader = opened(), writer = opened()
   writer.update(full_farm(1))
