@@ -15,7 +15,8 @@
 4. Blades that end where they began are never lifted.
 5. Following the lift list gives exactly the planned arrangement, in the visits that were counted.
 6. No spare is ranked above one that would balance the rotor better.
-7. The planner's work is never silently lost or overwritten.
+7. The planner's work is never silently lost, and nobody else's saved work is overwritten, even if
+   the two boards once matched.
 8. Keeping an unsaved board never changes or replaces a file that already exists.
 9. Marking a move as done changes no blade's planned place, and records no other blade as fitted.
 10. An ordinary save only goes to the file that was opened.
@@ -89,7 +90,13 @@
 - If a save fails, or someone else has changed the file, the screen says NOT SAVED and the program
   keeps trying.
 - That includes a file that's replaced or deleted after the planner's last save, which is checked
-  every 2 seconds and at the end. Someone who has changed nothing isn't warned.
+  every 2 seconds and at the end.
+- A board counts as saved while the file has the same board, whoever wrote it and however it's laid
+  out. So does the board that was opened, if this planner has saved nothing.
+- Saving resumes if the file gets back the very bytes that this planner opened or last wrote. It
+  never does once their work has been found in someone else's save.
+- A write that fails is read back at once, to see whether it reached the file. If that fails too,
+  whatever it left there is neither written over nor counted as saved.
 - If the board is still unsaved at the end, it's kept in a copy as README.md says, and the exit code
   is 1, or the signal's if one stopped the program. A board that's saved leaves no copy.
 - A copy's name isn't free if anything has it, even a folder or a broken link. The copy gets the

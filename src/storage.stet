@@ -5,17 +5,25 @@ import json
 import ./board { Board }
 import ./mistakes { Listing }
 
-// What the file held when this program last read or wrote it. A write that fails may still have
-// reached the file, so its bytes are kept in `unconfirmed`, to tell them from someone else's.
-// Until a write succeeds, `farm` can only be the board that was opened.
+type Standing =
+  | settled
+  | unsynced  // A write failed but reached the file, where a power cut could undo it.
+  | unknown   // A write failed, and so did reading the file to see what it had done.
+  | theirs    // This planner's work was found in someone else's save, so the file is theirs.
+
+// `own` is what the file held when this program opened it or last wrote it.
 pub type Saved {
   pub readonly path: Path,
+  own: Snapshot,
+  standing: Standing = :settled,
+  // The board that was last found to need no saving.
   farm: Frozen<Board>?,
-  snapshot: Snapshot,
-  unconfirmed: List<u8>? = none,
-  has_written: Bool = false,
+  // The board that was opened, until a write may have reached the file.
+  opened: Frozen<Board>?,
 }
-  claim if @has_written and @farm is some(kept) { @snapshot.bytes == encode(kept.value).bytes }
+  claim if @farm is some(kept) and @farm != @opened and @standing is not :theirs {
+    @own.bytes == encode(kept.value).bytes
+  }
   // **One file.** It keeps to the file that it was loaded from.
   claim every method { @path == old @path }
 
@@ -25,7 +33,8 @@ pub fn load(path: Path) -> (Board, Saved) {
 
   snapshot = file_changes.snapshot(path)
   farm = if snapshot.bytes is some(bytes) { decode(bytes) } else { Board.new() }
-  (farm, Saved { path, farm: Frozen.of(farm), snapshot })
+  opened = Frozen.of(farm)
+  (farm, Saved { path, own: snapshot, farm: opened, opened })
 }
 
 // The reader only says that a rule is broken, so a file that it refuses is searched for the cause.
@@ -39,24 +48,34 @@ fn decode(bytes: [u8]) -> Board {
 
 pub fn encode(farm: Board) -> Text { json.pretty(json.encode(farm)) + "\n" }
 
-pub fn Saved.has_file(self) -> Bool { @snapshot.bytes is not none }
-
-pub fn Saved.holds(self, farm: Board) -> Bool {
-  @unconfirmed is none and @farm is some(kept) and kept.value == farm
+// Whether a file has just this board, however it's laid out.
+fn has_board(file: Snapshot, farm: Board) -> Bool {
+  bytes = file.bytes else return false
+  listing = json.decode_strict<Listing>(bytes) catch _ { return false }
+  listing.turbines == farm.turbines and listing.blades == farm.blades
 }
 
-// Fails with `changed` if someone else has written the file, so that their work isn't overwritten.
+pub fn Saved.has_file(self) -> Bool { @own.bytes is not none }
+
+pub fn Saved.holds(self, farm: Board) -> Bool { @farm is some(kept) and kept.value == farm }
+
+// Fails with `changed` if someone else has saved another board, so that it isn't overwritten.
 pub fn Saved.update(edit self, farm: Board) {
   // **Only this board.** That's all that it writes, and only over its own bytes.
   claim before Snapshot.replace_if_unchanged(seen, to, written) {
-    to == old @path and written == encode(farm).bytes and seen.bytes == (old @snapshot).bytes
+    to == old @path
+      and written == encode(farm).bytes
+      and seen.bytes == (old @own).bytes
+      and old @standing is not :theirs
   }
 
   // **Never a colleague's.** Bytes only become its own by its writing them.
-  claim @snapshot.bytes == (old @snapshot).bytes
-    or (@snapshot.bytes == encode(farm).bytes
+  claim @own.bytes == (old @own).bytes
+    or (@own.bytes == encode(farm).bytes
       and Snapshot.replace_if_unchanged called
       and every Snapshot.replace_if_unchanged failed e { e.reason is not :changed })
+
+  claim if old @standing is :theirs { @standing is :theirs }
 
   // **No silent failure.** It only succeeds if it wrote the board, or has just read it from the
   // file, or the board is as it was opened, so that there's no work to lose.
@@ -64,37 +83,52 @@ pub fn Saved.update(edit self, farm: Board) {
     @holds(farm)
       and (Snapshot.replace_if_unchanged returned _
         or (any file_changes.snapshot(from) returned found {
-          from == @path and found.bytes == encode(farm).bytes
+          from == @path
+            and (found.bytes == encode(farm).bytes or has_board(found, farm) returned true)
         })
-        or (not old @has_written and old @farm is some(kept) and kept.value == farm))
+        or (old @opened is some(first) and first.value == farm))
   }
 
-  claim @has_written == (old @has_written or Snapshot.replace_if_unchanged returned _)
-  claim @has_written or @farm is none or @farm == old @farm
+  claim @opened is none or (@opened == old @opened and not Snapshot.replace_if_unchanged returned _)
   claim if fails { not @holds(farm) }
 
-  // A write that failed may have reached the file, and one that succeeded may have been overwritten
-  // since. So nothing counts as saved until the file has been read again.
-  if @has_written or @unconfirmed is not none {
-    kept = @farm.take()
-    current = file_changes.snapshot(@path)
-    if @unconfirmed.take() is some(tried) and current.bytes == tried {
-      @snapshot = current
-    } else if current.bytes == @snapshot.bytes or not @has_written {
-      @farm = kept
-    }
+  if @opened is some(first) and first.value == farm {
+    @farm = first
+    return
   }
 
-  if @holds(farm) { return }
+  // The file may have changed since the last save, so nothing counts until it has been read again.
+  @farm = none
+  current = file_changes.snapshot(@path)
   bytes = encode(farm).into_bytes()
-  @unconfirmed = bytes
-  @snapshot.replace_if_unchanged(@path, bytes)
-  self = Saved {
-    path: @path,
-    farm: Frozen.of(farm),
-    snapshot: Snapshot { bytes },
-    has_written: true,
+  if @standing is :theirs or current.bytes != @own.bytes {
+    is_there = current.bytes == bytes or has_board(current, farm)
+    if @standing is :unknown or not is_there { fail io.error(@path, :changed) }
+    @standing = :theirs
+  } else if @standing is not :settled or current.bytes != bytes {
+    @write(bytes)
   }
+
+  @farm = Frozen.of(farm)
+}
+
+fn Saved.write(edit self, bytes: [u8]) {
+  proved require @farm is none
+
+  before = (replace(edit @standing, :unknown), @opened.take())
+  @own.replace_if_unchanged(@path, bytes) catch e {
+    // A write that fails may still have reached the file. That has to be found out at once, even
+    // after a signal, since later the same bytes could be a colleague's.
+    if e.reason is not :changed and as_cleanup(() => file_changes.snapshot(@path)).bytes == bytes {
+      (@own, @standing) = (Snapshot { bytes }, :unsynced)
+    } else {
+      (@standing, @opened) = before
+    }
+
+    fail e
+  }
+
+  (@own, @standing) = (Snapshot { bytes }, :settled)
 }
 
 pub fn copy_path(path: Path, number: Int) -> Path { "{path}.unsaved-{number}" }

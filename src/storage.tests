@@ -129,8 +129,50 @@ test "saving recovers once the disk does, whichever earlier saves reached it" {
   )
 
   last = full_farm(each(1, 3, 4))
+  before = on_disk()
+  if saved.standing is :unknown and before != saved.own.bytes {
+    // It couldn't read back a write that failed, so these bytes may be a colleague's.
+    expect saved.update(last) fails io.Error { reason: :changed, .. }
+    expect on_disk() == before
+    return
+  }
+
   saved.update(last)
   expect load(path).0 == last
+}
+
+test "saving recovers, whichever one call of an earlier save failed" {
+  run_as_written()
+  var saved = opened()
+  calls_before = each(0..=60)
+  Fs.failing_calls = [calls_before]
+  saved.update(full_farm(1)) catch _ {}
+  if calls_before == 60 { expect not Fs.failing_calls.is_empty() }  // So no call was left out.
+
+  Fs.failing_calls = []
+  last = full_farm(each(0, 1, 2))
+  saved.update(last)
+  expect load(path).0 == last
+}
+
+test "a board counts as saved if the file has it in another layout, which is left alone" {
+  var saved = opened()
+  saved.update(full_farm(1))
+  compact = json.encode(full_farm(2))
+  io.save(path, compact)
+  saved.update(full_farm(2))
+  expect saved.update(full_farm(each(0, 1))) fails io.Error { reason: :changed, .. }
+  expect on_disk() == compact.bytes
+}
+
+test "a colleague's undo isn't overwritten by a planner who had made the same change" {
+  io.save(path, encode(full_farm(1)))
+  var first = opened(), second = opened()
+  first.update(full_farm(2))
+  second.update(full_farm(2))
+  first.update(full_farm(1))
+  expect second.update(full_farm(2)) fails io.Error { reason: :changed, .. }
+  expect load(path).0 == full_farm(1)
 }
 
 type Turbines = Int where 0 <= it <= 2
@@ -142,7 +184,7 @@ fn on_disk() -> List<u8>? { file_changes.snapshot(path).bytes }
 test "whatever happens to the file, a save succeeds only if it has the planner's work" (
   events: Events,
 ) {
-  var saved = opened(), own: List<u8>? = none
+  var saved = opened(), own: List<u8>? = none, has_matched = false
   for event in events {
     match event {
       :overwritten(count) => io.save(path, encode(full_farm(count)))
@@ -150,14 +192,14 @@ test "whatever happens to the file, a save succeeds only if it has the planner's
       :save(count) => {
         (farm, before) = (full_farm(count), on_disk())
         saved.update(farm) catch e {
-          expect e.reason is :changed and before != own and on_disk() == before
+          expect e.reason is :changed and (before != own or has_matched) and on_disk() == before
           continue
         }
 
         has_no_work = count == 0 and own is none and on_disk() == before
         if has_no_work { continue }
-        own = on_disk()
-        expect own == encode(farm).bytes
+        expect on_disk() == encode(farm).bytes
+        if before == own { own = on_disk() } else { has_matched = true }
       }
     }
   }
