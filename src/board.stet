@@ -53,8 +53,21 @@ pub type Board { pub readonly turbines: List<Turbine> = [], pub readonly blades:
   claim every i, one in @turbines {
     every j, other in @turbines { i == j or one.name != other.name }
   }
+  // **Kept in the shop.** `move` has its own claim, since it's how the planner lets a blade out.
+  claim every method except [move] {
+    @blades.size != old @blades.size or keeps_shop_blades(old self, self, none)
+  }
 
 pub Board is Json { is_saved = true }
+
+// No blade that's now in the repair shop has become bound for the yard, unless it's `sent`.
+pub spec fn keeps_shop_blades(before: Board, after: Board, sent: Size?) -> Bool {
+  after.blades.size == before.blades.size and every i, blade in after.blades {
+    if blade.now is :shop and blade.planned is :yard {
+      before.blades[i].planned is :yard or sent == i
+    }
+  }
+}
 
 fn is_real(place: Place, turbines: [Turbine]) -> Bool {
   :rotor(slot) = place else return true
@@ -166,6 +179,7 @@ pub fn Board.move(edit self, index: Size, to: Place) {
   require index < @blades.size, is_real(to, @turbines)
 
   claim is_move(old self, self, index, to)
+  claim keeps_shop_blades(old self, self, index)
 
   if to is :rotor(_) and @find_planned(to) is some(displaced) {
     @blades[displaced].planned = @blades[index].planned

@@ -1,7 +1,7 @@
 // A blade that's now in the repair shop only goes to the yard if the planner sends it there.
-import ./board { Board }
+import ./board { Blade, Position }
 import ./desk { Desk, down, escape, left, right }
-import ./farms { blade, example_farm, farm_of, find, move, slot }
+import ./farms { blade, example_farm, farm_of, find, move, random_farm, slot }
 
 // The cursor is at WTG-02 C, where the plan has the shop's L-1109.
 fn desk_with_a_shop_blade_tried() -> Desk {
@@ -58,4 +58,26 @@ test "F doesn't fit a shop blade that an earlier fix has replaced" {
   desk.press("F")
   expect desk.shows("T1 1A 1B *Y1") and desk.shows("T2 2A 2B (empty) - 60.0 incomplete")
   expect find(desk.farm(), "S1").planned == :shop and desk.shows("1 lift in 1 visit")
+}
+
+test "whatever takes a shop blade's place on any farm, it doesn't end up in the yard" (seed: u64) {
+  var farm = random_farm(seed)
+  for row, turbine in copy farm.turbines {
+    farm.add_blade(blade("R{row}", 6010, :shop))
+    move(edit farm, "R{row}", turbine.place(Position.all[row % 3]))
+  }
+
+  var desk = Desk.new(farm)
+  for _ in farm.turbines {
+    for keys in ["\r\r", "\t \t\t ", "f\r", "F"] {
+      desk.press(keys + escape)
+      for index, after in desk.farm().blades {
+        if after.now is :shop and after.planned is :yard { expect after == farm.blades[index] }
+      }
+
+      desk.press("u")
+    }
+
+    desk.press(down + right)
+  }
 }
