@@ -28,6 +28,8 @@
 14. Wherever the lift list starts, it has just the same lifts as the usual one, each once, and its
     heading gives the lifts and visits that it really has. Rules 3 to 5 hold for it too.
 15. Asking for a lift list changes neither the board nor its file.
+16. A blade that's now in the repair shop is only sent to the yard when the planner sends that very
+    blade there.
 
 ## Other rules
 - A balance point is measured from the rotor's axis. A figure measured from the blade's root needs
@@ -52,8 +54,11 @@
   is then recorded as in the yard, wherever it's bound, and the rest of its move stays on the lift
   list. The notice names both, and one undo takes it all back.
 - Spares can be ranked for a filled position too. Choosing one sends the old blade to the yard.
+- Wherever a spare, Space, a fix or `F` would push a blade off a rotor into the yard, one that's now
+  in the repair shop goes back there instead, however it got onto the rotor.
 - If a rotor has other gaps, each spare is ranked with the best other spares for those, which
-  include the blade that it would replace. Its extra crane work counts only itself.
+  include the blade that it would replace, unless that goes back to the shop. Its extra crane work
+  counts only itself.
 - Spares are compared by the figure that's shown, so those within the same 0.1 kg·m tie. Of those,
   the one that already hangs there is first, and then those on the ground.
 - A fix's yard blades are also compared by the figure that's shown. Of choices that tie, it takes

@@ -96,6 +96,11 @@ pub fn Place.label(self) -> Text {
   }
 }
 
+// Where the plan puts this blade when another pushes it off a rotor, toward that place.
+pub fn Blade.pushed_to(self, place: Place) -> Place {
+  if place is :yard and @now is :shop { :shop } else { place }
+}
+
 pub fn BladeSet.at(self, position: Position) -> Size {
   match position {
     :a => @a
@@ -166,7 +171,7 @@ pub spec fn is_move(before: Board, after: Board, index: Size, to: Place) -> Bool
         planned: if i == index {
           to
         } else if to is :rotor(_) and blade.planned == to {
-          moved.planned
+          if moved.planned is :yard and blade.now is :shop { :shop } else { moved.planned }
         } else {
           blade.planned
         },
@@ -174,7 +179,8 @@ pub spec fn is_move(before: Board, after: Board, index: Size, to: Place) -> Bool
     }
 }
 
-// Plans for a blade to go to another place. If that's a position with a blade in it, the two swap.
+// Plans for a blade to go to another place. If that's a position with a blade in it, the two swap,
+// except that a shop blade goes back to the shop and not to the yard.
 pub fn Board.move(edit self, index: Size, to: Place) {
   require index < @blades.size, is_real(to, @turbines)
 
@@ -182,7 +188,7 @@ pub fn Board.move(edit self, index: Size, to: Place) {
   claim keeps_shop_blades(old self, self, index)
 
   if to is :rotor(_) and @find_planned(to) is some(displaced) {
-    @blades[displaced].planned = @blades[index].planned
+    @blades[displaced].planned = @blades[displaced].pushed_to(@blades[index].planned)
   }
 
   @blades[index].planned = to
@@ -193,10 +199,12 @@ pub spec fn place_after_refit(blade: Blade, index: Int, turbine: Turbine, set: B
   if index == set.a { return turbine.place(:a) }
   if index == set.b { return turbine.place(:b) }
   if index == set.c { return turbine.place(:c) }
-  if blade.planned.is_on(turbine) { :yard } else { blade.planned }
+  if not blade.planned.is_on(turbine) { return blade.planned }
+  if blade.now is :shop { :shop } else { :yard }
 }
 
-// Plans for a turbine to have these three blades. Any others that it had go to the yard.
+// Plans for a turbine to have these three blades. Any others that it had go to the yard, or back to
+// the shop.
 pub fn Board.refit(edit self, row: Size, set: BladeSet) {
   require row < @turbines.size, set.is_among(@blades.size)
 
@@ -206,7 +214,7 @@ pub fn Board.refit(edit self, row: Size, set: BladeSet) {
   }
 
   for edit blade in @blades {
-    if blade.planned.is_on(@turbines[row]) { blade.planned = :yard }
+    if blade.planned.is_on(@turbines[row]) { blade.planned = blade.pushed_to(:yard) }
   }
 
   @blades[set.a].planned = @turbines[row].place(:a)

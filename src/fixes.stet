@@ -229,13 +229,19 @@ fn refill(stock: Stock, row: Size, positions: [Position], source: Place) -> Refi
   })
 }
 
-// Only the plan has changed, and not for the repair shop's blades.
+// Only the plan has changed. It lets no blade out of the repair shop, and only sends one there that
+// is there now.
 pub spec fn changes_only_plan(before: Board, after: Board) -> Bool {
   after.turbines == before.turbines
     and after.blades.size == before.blades.size
+    and board.keeps_shop_blades(before, after, none)
     and every i, blade in before.blades {
       after.blades[i] == Blade { ..blade, planned: after.blades[i].planned }
-        and (after.blades[i].planned is :shop) == (blade.planned is :shop)
+        and if after.blades[i].planned is :shop {
+          blade.planned is :shop or blade.now is :shop
+        } else {
+          blade.planned is not :shop
+        }
     }
 }
 
@@ -263,7 +269,7 @@ pub spec fn bears_out(farm: Board, refit: Refit) -> Bool {
       == balance.Rotor { verdict: :passes, imbalance: refit.imbalance }
 }
 
-// In a swap, this rotor's old blade passes through the yard on its way to the other.
+// In a swap, this rotor's old blade passes through the yard or the shop on its way to the other.
 pub fn Fix.applied_to(self, farm: Board) -> Board {
   // **No harm.**
   claim if is_true_fix(farm, @here.row, self) { does_no_harm(farm, result) }

@@ -18,10 +18,11 @@ spec fn stays(blade: Blade, turbine: Turbine, position: Position) -> Bool {
 }
 
 // Whether this blade could fill another gap. The one in this position could, since choosing a spare
-// sends it to the yard.
+// sends it to the yard, unless it's now in the shop.
 spec fn is_free(blade: Blade, turbine: Turbine, position: Position) -> Bool {
   is_spare(blade, turbine)
     or (blade.blade_type == turbine.blade_type
+      and blade.now is not :shop
       and blade.planned is :rotor(slot)
       and slot.turbine == turbine.name
       and slot.position == position)
@@ -191,9 +192,8 @@ fn free_blades(blades: [Blade], turbine: Turbine, position: Position) -> List<Si
   target = turbine.place(position)
   var found = List<Size>()
   for index, blade in blades {
-    if (blade.planned is :yard or blade.planned == target) and balance.suits(blade, turbine) {
-      found.push(index)
-    }
+    is_freed = blade.planned == target and blade.pushed_to(:yard) is :yard
+    if (blade.planned is :yard or is_freed) and balance.suits(blade, turbine) { found.push(index) }
   }
 
   found

@@ -30,8 +30,8 @@ pub fn blade(described: Blade) -> Text {
 pub fn move(farm: Board, index: Size, to: Place) -> Text {
   text = "{farm.blades[index].serial} to {to.label()}"
   if to is not :rotor(_) { return text }
-  displaced = farm.find_planned(to) else return text
-  "{text}, and {farm.blades[displaced].serial} to {farm.blades[index].planned.label()}"
+  displaced = farm.blades[farm.find_planned(to) else return text]
+  "{text}, and {displaced.serial} to {displaced.pushed_to(farm.blades[index].planned).label()}"
 }
 
 // Says where each blade is once this one's move has been marked as done.

@@ -66,7 +66,8 @@ spec fn is_applied(before: Board, after: Board, fix: Fix) -> Bool {
     and every i, blade in before.blades {
       blade.planned == after.blades[i].planned
         or (is_involved(before, fix, blade.planned)
-          and is_involved(before, fix, after.blades[i].planned))
+          and (after.blades[i].planned is :shop
+            or is_involved(before, fix, after.blades[i].planned)))
     }
 }
 
