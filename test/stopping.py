@@ -1,0 +1,82 @@
+#!/usr/bin/env python3
+"""Stops the program at awkward moments, on a real terminal, and looks for the planner's work."""
+import fcntl
+import json
+import os
+import pty
+import signal
+import struct
+import tempfile
+import termios
+import time
+from pathlib import Path
+
+PROGRAM = os.environ["PROGRAM"]
+EXAMPLE = (Path(__file__).parent.parent / "examples/farm.json").read_text()
+
+signal.alarm(120)
+
+
+class Planner:
+    """The program, open on a board in a folder of its own."""
+
+    def __init__(self, board):
+        self.file = Path(tempfile.mkdtemp(dir="."), "farm.json")
+        self.file.write_text(board)
+        self.theirs = None
+        self.pid, self.terminal = pty.fork()
+        if self.pid == 0:
+            fcntl.ioctl(0, termios.TIOCSWINSZ, struct.pack("4H", 24, 80, 0, 0))
+            for stop in [signal.SIGHUP, signal.SIGINT]:
+                signal.signal(stop, signal.SIG_DFL)
+            os.chdir(self.file.parent)
+            os.execve(PROGRAM, [PROGRAM, "farm.json"], {"TERM": "xterm"})
+        self.read_until(b"quit")
+
+    def read_until(self, text):
+        shown = b""
+        while text not in shown:
+            shown += os.read(self.terminal, 4096)
+        return shown
+
+    def press(self, keys):
+        os.write(self.terminal, keys)
+
+    def change_file_from_outside(self):
+        self.theirs = self.file.read_text() + " "
+        self.file.write_text(self.theirs)
+
+    def make_unsaved_move(self):
+        self.change_file_from_outside()
+        self.press(b"r")
+        self.read_until(b"NOT SAVED")
+
+    def has_kept_move(self):
+        """Whether the first blade is bound for the shop in the file, or else in its only copy."""
+        kept = Path(f"{self.file}.unsaved-1") if self.theirs else self.file
+        return (
+            set(self.file.parent.iterdir()) == {self.file, kept}
+            and self.theirs in (None, self.file.read_text())
+            and json.loads(kept.read_text())["blades"][0]["planned"] == "shop"
+        )
+
+    def exit_code(self):
+        return os.waitstatus_to_exitcode(os.waitpid(self.pid, 0)[1])
+
+
+def stop_with_output_unread():
+    planners = {stop: Planner(EXAMPLE) for stop in [signal.SIGTERM, signal.SIGHUP]}
+    for stop, planner in planners.items():
+        planner.make_unsaved_move()
+        for key in [b"l", b"q"] * 10:
+            planner.press(key)
+            time.sleep(0.1)
+        os.kill(planner.pid, stop)
+    time.sleep(8)
+    for stop, planner in planners.items():
+        assert planner.has_kept_move(), stop
+        os.close(planner.terminal)
+        assert planner.exit_code() == -stop and planner.has_kept_move(), stop
+
+
+stop_with_output_unread()
