@@ -1,6 +1,7 @@
 #!/usr/bin/env python3
 """Stops the program at awkward moments, on a real terminal, and looks for the planner's work."""
 import fcntl
+import itertools
 import json
 import os
 import pty
@@ -13,6 +14,7 @@ from pathlib import Path
 
 PROGRAM = os.environ["PROGRAM"]
 EXAMPLE = (Path(__file__).parent.parent / "examples/farm.json").read_text()
+STOPS = [signal.SIGTERM, signal.SIGHUP, signal.SIGINT]
 
 signal.alarm(120)
 
@@ -27,7 +29,7 @@ class Planner:
         self.pid, self.terminal = pty.fork()
         if self.pid == 0:
             fcntl.ioctl(0, termios.TIOCSWINSZ, struct.pack("4H", 24, 80, 0, 0))
-            for stop in [signal.SIGHUP, signal.SIGINT]:
+            for stop in STOPS:
                 signal.signal(stop, signal.SIG_DFL)
             os.chdir(self.file.parent)
             os.execve(PROGRAM, [PROGRAM, "farm.json"], {"TERM": "xterm"})
@@ -50,6 +52,11 @@ class Planner:
         self.change_file_from_outside()
         self.press(b"r")
         self.read_until(b"NOT SAVED")
+
+    def set_output(self, flow):
+        own_end = os.open(f"/proc/{self.pid}/fd/0", os.O_RDWR | os.O_NOCTTY)
+        termios.tcflow(own_end, flow)
+        os.close(own_end)
 
     def has_kept_move(self):
         """Whether the first blade is bound for the shop in the file, or else in its only copy."""
@@ -79,4 +86,23 @@ def stop_with_output_unread():
         assert planner.exit_code() == -stop and planner.has_kept_move(), stop
 
 
+def stop_a_stalled_terminal_in_every_way():
+    """Whatever it's trying to write by then, the terminal can't hold up the last save."""
+    last_keys = [b"", b"l", b"q", b"\x03", b"\x1a", b"l\x03", b"l\x1a"]
+    planners = {
+        case: Planner(EXAMPLE) for case in itertools.product([False, True], last_keys, STOPS)
+    }
+    for (is_unsaved, keys, _), planner in planners.items():
+        if is_unsaved:
+            planner.make_unsaved_move()
+        planner.set_output(termios.TCOOFF)
+        planner.press(keys if is_unsaved else b"r" + keys)
+    time.sleep(2)
+    for (_, _, stop), planner in planners.items():
+        os.kill(planner.pid, stop)
+    for case, planner in planners.items():
+        assert planner.exit_code() == -case[2] and planner.has_kept_move(), case
+
+
 stop_with_output_unread()
+stop_a_stalled_terminal_in_every_way()
