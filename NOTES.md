@@ -107,4 +107,5 @@
 - A copy's name isn't free if anything has it, even a folder or a broken link. The copy gets the
   permissions of a new file. If FILE is a link, the copy goes beside the link.
 - A signal or a closed terminal stops an `F` that's still working, which then changes nothing.
-- After a signal, the last save and the copy have 5 seconds to finish.
+- After a signal, the last save and the copy have 5 seconds to finish. They don't wait for a
+  terminal that has stopped taking output.

@@ -10,6 +10,7 @@ import terminal
 import extra/term_ui as ui
 import ./app { App }
 import ./board { Board }
+import ./display { Backlog }
 import ./report
 import ./storage { Saved }
 import ./styles
@@ -87,14 +88,30 @@ fn autosave(edit state: State) {
   ui.overlay(:bottom_left, width: :fill, () => ui.text(warning, style: styles.warning))
 }
 
-// Takes over the terminal, runs the view until it ends, and then puts the terminal back.
-fn run_on_screen(edit state: State) -> ui.Ending {
+// Runs the view until it ends, and then makes the last save. That comes before the terminal is put
+// back, which never finishes if it has stalled.
+fn run_and_save(edit state: State, path: Path, edit fate: Fate) -> ui.Ending {
+  claim before display.finish() { save_at_end called }
+
   options = ui.Options { theme: view.theme, uses_mouse: false }
+  with Backlog = display.Unsent {} {
+    ending = with ScreenIo = display.Interruptible {} {
+      ui.run(edit state, options, (edit draft, edit provider) => with ui.View = edit provider {
+        view.show(edit draft.screen)
+        autosave(edit draft)
+      })
+    }
+
+    fate = as_cleanup(() => save_at_end(edit state.saved, path, state.screen.app.survey.farm))
+    display.finish()
+    ending
+  }
+}
+
+// Takes over the terminal for the session, and then puts it back.
+fn run_on_screen(edit state: State, path: Path, edit fate: Fate) -> ui.Ending {
   (ending, received) = terminal.full_screen(time_to_stop, screen => with ScreenIo = screen.io() {
-    ui.run(edit state, options, (edit draft, edit provider) => with ui.View = edit provider {
-      view.show(edit draft.screen)
-      autosave(edit draft)
-    })
+    run_and_save(edit state, path, edit fate)
   })
 
   // If a signal stopped the program, it exits by that signal once main has returned.
@@ -107,27 +124,42 @@ table exit_code(ending: ui.Ending) -> u8 {
   :interrupted => 130  // as a shell reports Ctrl-C
 }
 
-// Returns whether the board is in its own file. If it isn't, this says where it is.
-fn save_at_end(edit saved: Saved, path: Path, farm: Board) -> Bool {
-  // **Never lost.** The board is saved, or else copied, or else printed, and only one of those.
-  claim result == (Saved.update(_, farm) returned _)
-  claim (storage.keep_copy called) == not result
-  claim (Console.print called) == not (result or storage.keep_copy(path, farm) returned _)
-  claim before Console.print(printed) { printed == storage.encode(farm) }
+// What became of the board at the end. `problem` says why it isn't in its own file.
+type Fate =
+  | saved
+  | copied(to: Path, problem: io.Error)
+  | stranded(problem: io.Error, copy_problem: io.Error)
+
+fn save_at_end(edit saved: Saved, path: Path, farm: Board) -> Fate {
+  // **Never lost.** The board is saved, or else copied, or else left for `announce` to print.
+  claim (result is :saved) == (Saved.update(_, farm) returned _)
+  claim (storage.keep_copy called) == (result is not :saved)
+  claim (result is :copied(_, _)) == (storage.keep_copy(path, farm) returned _)
 
   saved.update(farm) catch problem {
-    kept = storage.keep_copy(path, farm) catch e {
-      Console.print(storage.encode(farm))
-      Log.line("blades: can't keep a copy of the board: {e}")
-      Log.line("blades: can't save the board, so it's printed above: {problem}")
-      return false
-    }
-
-    Log.line("blades: can't save the board, so it's kept in {kept.display()}: {problem}")
-    return false
+    kept = storage.keep_copy(path, farm) catch e { return :stranded(problem, e) }
+    return :copied(kept, problem)
   }
 
-  true
+  :saved
+}
+
+// Says where the board is, if it isn't in its own file.
+fn announce(fate: Fate, farm: Board) {
+  claim (Console.print called) == (fate is :stranded(_, _))
+  claim before Console.print(printed) { printed == storage.encode(farm) }
+
+  match fate {
+    :saved => {}
+    :copied(kept, problem) => {
+      Log.line("blades: can't save the board, so it's kept in {kept.display()}: {problem}")
+    }
+    :stranded(problem, copy_problem) => {
+      Console.print(storage.encode(farm))
+      Log.line("blades: can't keep a copy of the board: {copy_problem}")
+      Log.line("blades: can't save the board, so it's printed above: {problem}")
+    }
+  }
 }
 
 // Reads a name as a form does, and returns none unless it's a turbine's.
@@ -168,15 +200,16 @@ fn main() -> u8 {
   }
 
   var state = State { screen: Screen { app: App.new(farm) }, saved }
-  code = exit_code(run_on_screen(edit state)) catch e {
+  var fate = Fate.saved
+  code = exit_code(run_on_screen(edit state, path, edit fate)) catch e {
     io.report(1, "blades: can't use the terminal: {e}")
   }
 
-  // A signal that comes now, as when the terminal is closed just after q, waits for the last save.
-  (is_saved, received) = sockets.until_signal([:int, :term, :hup, :quit], time_to_stop, () => {
-    as_cleanup(() => save_at_end(edit state.saved, path, state.screen.app.survey.farm))
+  // A signal that comes now waits for a board that's being printed.
+  (_, received) = sockets.until_signal([:int, :term, :hup, :quit], time_to_stop, () => {
+    announce(fate, state.screen.app.survey.farm)
   })
 
   if received is some(signal) { Signals.exit_with_signal(signal) }
-  if is_saved { code } else { 1 }
+  if fate is :saved { code } else { 1 }
 }
