@@ -15,6 +15,7 @@ from pathlib import Path
 PROGRAM = os.environ["PROGRAM"]
 EXAMPLE = (Path(__file__).parent.parent / "examples/farm.json").read_text()
 STOPS = [signal.SIGTERM, signal.SIGHUP, signal.SIGINT]
+DOWN = b"\x1b[B"
 
 signal.alarm(120)
 
@@ -104,5 +105,48 @@ def stop_a_stalled_terminal_in_every_way():
         assert planner.exit_code() == -case[2] and planner.has_kept_move(), case
 
 
+def slot(number):
+    return {"rotor": {"turbine": f"T{number // 3}", "position": "abc"[number % 3]}}
+
+
+def board_of(turbine_count, now, planned):
+    """A board of identical blades, with those places."""
+    blade = {"blade_type": "X", "mass": 6000, "balance_point": 12.3}
+    blades = [
+        {"serial": f"B{number}", **blade, "now": now[number], "planned": place}
+        for number, place in enumerate(planned)
+    ]
+    turbines = [
+        {"name": f"T{row}", "blade_type": "X", "tolerance": 60} for row in range(turbine_count)
+    ]
+    return json.dumps({"turbines": turbines, "blades": blades})
+
+
+def huge_yard():
+    places = [slot(number) for number in range(3)] + ["yard"] * 1600
+    return board_of(2, places, places)
+
+
+def stop_during(board, keys, is_unsaved, stop=None):
+    """Makes a move, presses those keys, and then sends the signal, or else closes the terminal."""
+    planner = Planner(board)
+    if is_unsaved:
+        planner.make_unsaved_move()
+    planner.press(keys if is_unsaved else b"r" + keys)
+    time.sleep(0.5)
+    if stop:
+        os.kill(planner.pid, stop)
+    else:
+        os.close(planner.terminal)
+    case = (keys[:10], is_unsaved, stop)
+    assert planner.exit_code() == -(stop or signal.SIGHUP) and planner.has_kept_move(), case
+
+
+def stop_during_a_slow_f():
+    for is_unsaved in [True, False]:
+        stop_during(huge_yard(), DOWN + b"f", is_unsaved)
+
+
 stop_with_output_unread()
 stop_a_stalled_terminal_in_every_way()
+stop_during_a_slow_f()
