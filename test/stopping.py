@@ -5,6 +5,7 @@ import itertools
 import json
 import os
 import pty
+import random
 import signal
 import struct
 import tempfile
@@ -17,7 +18,7 @@ EXAMPLE = (Path(__file__).parent.parent / "examples/farm.json").read_text()
 STOPS = [signal.SIGTERM, signal.SIGHUP, signal.SIGINT]
 DOWN = b"\x1b[B"
 
-signal.alarm(120)
+signal.alarm(300)
 
 
 class Planner:
@@ -147,6 +148,16 @@ def stop_during_a_slow_f():
         stop_during(huge_yard(), DOWN + b"f", is_unsaved)
 
 
+def stop_during_any_slow_work():
+    """On a huge farm where every blade changes places, any key that counts visits is slow."""
+    now = [slot(number) for number in range(6000)]
+    board = board_of(2000, now, now[:1] + random.Random(1).sample(now[1:-30] + ["yard"] * 30, 5999))
+    slow_keys = [b"\r", b"f", b"F", b"\t \t\t" + DOWN * 40, (DOWN + b"y") * 40]
+    for keys, stop in zip(slow_keys, itertools.cycle([None, *STOPS])):
+        stop_during(board, keys, True, stop)
+
+
 stop_with_output_unread()
 stop_a_stalled_terminal_in_every_way()
 stop_during_a_slow_f()
+stop_during_any_slow_work()
