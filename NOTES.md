@@ -106,6 +106,7 @@
   is 1, or the signal's if one stopped the program. A board that's saved leaves no copy.
 - A copy's name isn't free if anything has it, even a folder or a broken link. The copy gets the
   permissions of a new file. If FILE is a link, the copy goes beside the link.
-- A signal or a closed terminal stops an `F` that's still working, which then changes nothing.
+- A signal or a closed terminal stops an `f` or an `F` that's still working, which then changes
+  nothing. The keys that were typed after it are dropped. Any others get 2 seconds more in all.
 - After a signal, the last save and the copy have 5 seconds to finish. They don't wait for a
   terminal that has stopped taking output.

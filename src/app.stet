@@ -1,5 +1,4 @@
 // The state of the interface, and what the planner can do to it. Nothing here uses the terminal.
-import cores
 import ./board { Blade, Board, Place, Position, Refusal, Turbine }
 import ./fixes { Fix }
 import ./quotes
@@ -222,13 +221,9 @@ pub fn App.apply_fix(edit self, fix: Fix) {
 }
 
 pub fn App.fix_farm(edit self) {
-  claim self == old self or @survey.farm == quotes.fix_farm((old @survey).farm)
+  claim @survey.farm == quotes.fix_farm((old @survey).farm)
 
-  // On a very large farm this outlasts the time that a signal leaves for the last save, so a signal
-  // has to be able to stop it.
-  farm = copy @survey.farm
-  fixed = cores.compute(() => quotes.fix_farm(farm)) else return
-  @adopt_fixes(fixed)
+  @adopt_fixes(quotes.fix_farm(@survey.farm))
 }
 
 fn App.adopt_fixes(edit self, fixed: Board) {

@@ -2,10 +2,12 @@
 //
 // Sorts a wind farm's blades into balanced sets of three, on a board that's kept in FILE.
 import cli
+import cores
 import file_changes
 import io
 import screen_io { ScreenIo }
 import sockets
+import tasks
 import terminal
 import extra/term_ui as ui
 import ./app { App }
@@ -61,13 +63,22 @@ claim before storage.keep_copy(_, _) {
 // How long the program has to finish after a signal such as SIGTERM.
 const time_to_stop = 5s
 
+// How much of that is for the keys that had been pressed.
+const time_for_last_keys = 2s
+
 const save_interval = 250ms
 
 // How often a board that's saved is checked to be still in its file.
 const check_interval = 2s
 
-// `save_problem` says why the last save failed.
-type State { screen: Screen, saved: Saved, save_problem: Text = "" }
+type State {
+  screen: Screen,
+  saved: Saved,
+  // Why the last save failed.
+  save_problem: Text = "",
+  // When a signal first interrupted the view.
+  stopped_at: MonotonicTime? = none,
+}
 
 // A save that fails is tried again, and the screen says so until one succeeds.
 fn autosave(edit state: State) {
@@ -88,6 +99,34 @@ fn autosave(edit state: State) {
   ui.overlay(:bottom_left, width: :fill, () => ui.text(warning, style: styles.warning))
 }
 
+// Any key can be slow on a large board, so the whole view runs where a signal can stop it, in time
+// for the last save. It's then given a little longer, so that a move isn't lost.
+fn show(edit state: State, edit provider: ui.ViewProvider) {
+  var shown = show_aside(state.screen, provider, is_stopping: false)
+  if shown is none {
+    stopped_at = state.stopped_at else Clock.monotonic()
+    state.stopped_at = stopped_at
+    time_left = stopped_at + time_for_last_keys - Clock.monotonic()
+    if time_left <= 0s { return }
+    shown = tasks.uncanceled(time_left, () => show_aside(state.screen, provider, is_stopping: true))
+  }
+
+  (state.screen, provider) = shown else return
+}
+
+// Runs one pass of the view on a helper thread. Returns none if that's interrupted.
+fn show_aside(
+  screen: Screen,
+  provider: ui.ViewProvider,
+  is_stopping: Bool,
+) -> (Screen, ui.ViewProvider)? {
+  cores.compute(() => {
+    var next = copy screen, widgets = copy provider
+    with ui.View = edit widgets { view.show(edit next, is_stopping) }
+    (next, widgets)
+  })
+}
+
 // Runs the view until it ends, and then makes the last save. That comes before the terminal is put
 // back, which never finishes if it has stalled.
 fn run_and_save(edit state: State, path: Path, edit fate: Fate) -> ui.Ending {
@@ -96,9 +135,9 @@ fn run_and_save(edit state: State, path: Path, edit fate: Fate) -> ui.Ending {
   options = ui.Options { theme: view.theme, uses_mouse: false }
   with Backlog = display.Unsent {} {
     ending = with ScreenIo = display.Interruptible {} {
-      ui.run(edit state, options, (edit draft, edit provider) => with ui.View = edit provider {
-        view.show(edit draft.screen)
-        autosave(edit draft)
+      ui.run(edit state, options, (edit draft, edit provider) => {
+        show(edit draft, edit provider)
+        with ui.View = edit provider { autosave(edit draft) }
       })
     }
 

@@ -71,12 +71,13 @@ pub type Dialog =
 
 pub data Screen { app: App, dialog: Dialog? = none }
 
-pub fn show(edit screen: Screen) {
+pub fn show(edit screen: Screen, is_stopping: Bool = false) {
   summary(screen.app)
   panes(edit screen.app)
   details(screen.app)
   notice(screen.app.notice)
   planning_keys(edit screen)
+  fixing_keys(edit screen, is_stopping)
   entry_keys(edit screen)
   if ui.is_pressed(:char('?')) { screen.dialog = :help }
   if ui.is_pressed(:char('q')) { ui.quit() }
@@ -266,10 +267,6 @@ fn planning_keys(edit screen: Screen) {
     screen.dialog = :spares(opened)
   }
 
-  if ui.is_pressed(:char('f')) and fix_list.open(edit state) is some(opened) {
-    screen.dialog = :fixes(opened)
-  }
-
   if ui.is_pressed(:char('l')) {
     screen.dialog = :lift_list(Frozen.of(report.lines(state.survey.value)), 'l')
   }
@@ -278,7 +275,6 @@ fn planning_keys(edit screen: Screen) {
     screen.dialog = :lift_list(Frozen.of(lines), 'L')
   }
 
-  if ui.is_pressed(:char('F')) { state.fix_farm() }
   if ui.is_pressed(:char('y')) { state.send_to(:yard) }
   if ui.is_pressed(:char('r')) { state.send_to(:shop) }
   if ui.is_pressed(:char('m')) { state.settle_blade() }
@@ -286,6 +282,20 @@ fn planning_keys(edit screen: Screen) {
   if ui.is_pressed(:char('X')) { state.discard_plan() }
   if ui.is_pressed(:char('u')) { state.undo() }
   if ui.is_pressed(:char('U')) { state.redo() }
+}
+
+fn fixing_keys(edit screen: Screen, is_stopping: Bool) {
+  // A signal stops these. Quitting drops the keys behind them, which would now mean something else.
+  if is_stopping {
+    if ui.is_pressed(:char('f')) or ui.is_pressed(:char('F')) { ui.quit() }
+    return
+  }
+
+  if ui.is_pressed(:char('f')) and fix_list.open(edit screen.app) is some(opened) {
+    screen.dialog = :fixes(opened)
+  }
+
+  if ui.is_pressed(:char('F')) { screen.app.fix_farm() }
 }
 
 // Returns none, and says why, if the cursor isn't on a rotor.

@@ -6,6 +6,7 @@ import json
 import os
 import pty
 import random
+import select
 import signal
 import struct
 import tempfile
@@ -55,10 +56,17 @@ class Planner:
         self.press(b"r")
         self.read_until(b"NOT SAVED")
 
-    def set_output(self, flow):
-        own_end = os.open(f"/proc/{self.pid}/fd/0", os.O_RDWR | os.O_NOCTTY)
-        termios.tcflow(own_end, flow)
-        os.close(own_end)
+    def own_end(self):
+        return open(os.open(f"/proc/{self.pid}/fd/0", os.O_RDWR | os.O_NOCTTY))
+
+    def stall_output(self):
+        with self.own_end() as end:
+            termios.tcflow(end, termios.TCOOFF)
+
+    def wait_until_keys_are_read(self):
+        with self.own_end() as end:
+            while select.select([end], [], [], 0)[0]:
+                time.sleep(0.01)
 
     def has_kept_move(self):
         """Whether the first blade is bound for the shop in the file, or else in its only copy."""
@@ -97,7 +105,7 @@ def stop_a_stalled_terminal_in_every_way():
     for (is_unsaved, keys, _), planner in planners.items():
         if is_unsaved:
             planner.make_unsaved_move()
-        planner.set_output(termios.TCOOFF)
+        planner.stall_output()
         planner.press(keys if is_unsaved else b"r" + keys)
     time.sleep(2)
     for (_, _, stop), planner in planners.items():
@@ -128,6 +136,14 @@ def huge_yard():
     return board_of(2, places, places)
 
 
+def shuffled_farm(turbine_count):
+    """Every blade but the first changes places, so any key that counts visits is slow."""
+    now = [slot(number) for number in range(3 * turbine_count)]
+    others = now[1:-30] + ["yard"] * 30
+    random.Random(1).shuffle(others)
+    return board_of(turbine_count, now, now[:1] + others)
+
+
 def stop_during(board, keys, is_unsaved, stop=None):
     """Makes a move, presses those keys, and then sends the signal, or else closes the terminal."""
     planner = Planner(board)
@@ -149,15 +165,29 @@ def stop_during_a_slow_f():
 
 
 def stop_during_any_slow_work():
-    """On a huge farm where every blade changes places, any key that counts visits is slow."""
-    now = [slot(number) for number in range(6000)]
-    board = board_of(2000, now, now[:1] + random.Random(1).sample(now[1:-30] + ["yard"] * 30, 5999))
     slow_keys = [b"\r", b"f", b"F", b"\t \t\t" + DOWN * 40, (DOWN + b"y") * 40]
     for keys, stop in zip(slow_keys, itertools.cycle([None, *STOPS])):
-        stop_during(board, keys, True, stop)
+        stop_during(shuffled_farm(2000), keys, True, stop)
+
+
+def stop_with_keys_typed_ahead():
+    """Moves are still made, but not f or F, nor what would mean something else without them."""
+    board = shuffled_farm(150)
+    places = lambda text: {blade["serial"]: blade["planned"] for blade in json.loads(text)["blades"]}
+    for stopped_key in [b"f", b"F"]:
+        planner = Planner(board)
+        planner.press(b"r" + DOWN + b"r" + stopped_key + b"\r\r")
+        planner.wait_until_keys_are_read()
+        time.sleep(0.05)
+        os.kill(planner.pid, signal.SIGTERM)
+        assert planner.exit_code() == -signal.SIGTERM
+        before, after = places(board), places(planner.file.read_text())
+        changes = [after[serial] for serial in before if after[serial] != before[serial]]
+        assert changes == ["shop", "shop"], changes
 
 
 stop_with_output_unread()
 stop_a_stalled_terminal_in_every_way()
 stop_during_a_slow_f()
 stop_during_any_slow_work()
+stop_with_keys_typed_ahead()
