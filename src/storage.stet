@@ -101,7 +101,9 @@ pub fn Saved.update(edit self, farm: Board) {
   @farm = none
   current = file_changes.snapshot(@path)
   bytes = encode(farm).into_bytes()
-  if @standing is :theirs or current.bytes != @own.bytes {
+
+  // If the file has gone, the write is refused, and says whether its folder has too.
+  if @standing is :theirs or (current.bytes is not none and current.bytes != @own.bytes) {
     is_there = current.bytes == bytes or has_board(current, farm)
     if @standing is :unknown or not is_there { fail io.error(@path, :changed) }
     @standing = :theirs

@@ -255,6 +255,13 @@ test "however planners take turns, none writes over another's save, or is warned
   }
 }
 
+test "a save says so if the file's folder has gone" {
+  Fs.files["site/farm.json"] = encode(full_farm(1)).into_bytes()
+  var saved = load("site/farm.json").1
+  io.remove_tree("site")
+  expect saved.update(full_farm(2)) fails io.Error { reason: :missing, .. }
+}
+
 test "someone who only looks at a board isn't warned when another planner saves it" {
   var reader = opened(), writer = opened()
   writer.update(full_farm(1))
