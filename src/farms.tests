@@ -156,3 +156,25 @@ pub fn tangled_farm() -> Board {
   farm.add_blade(blade("S1", 6000, :yard))
   farm
 }
+
+// Of 96 turbines, the first few exchange blades, and 36 are empty and have no fix. The plan has
+// blade Bn in the nth position, and `origins` says which each is in now. The rotors in `uneven`
+// fail.
+pub fn farm_with_a_tangle(origins: [Int], uneven: [Int]) -> Board {
+  var farm = Board.new()
+  for row in 0..96 {
+    blade_type: Name = if row < 60 { "LM37" } else { "V90" }
+    farm.add_turbine(Turbine { name: "T{row}", blade_type, tolerance: 60 })
+  }
+
+  masses: List<Mass> = [5996.6, 6002.5, 6003.4]
+  for number in 0..180 {
+    mass = if uneven.has(number / 3) { masses[number % 3] } else { 6000 }
+    farm.add_blade(blade("B{number}", mass, nth_position(origins.get(number) else number)))
+  }
+
+  for number in 0..origins.size { farm.move(number, nth_position(number)) }
+  farm
+}
+
+fn nth_position(number: Int) -> Place { slot("T{number / 3}", Position.all[number % 3]) }

@@ -159,3 +159,13 @@ test "each row shows the imbalances and the crane work that Enter then gives" (
     desk.press(down)
   }
 }
+
+test "F gives the plan that f and Enter do where 17 turbines exchange blades" {
+  var desk = Desk.new(farms.farm_with_a_tangle(List.filled_by(51, at => (7 * at + 4) % 51), [0]))
+  desk.press("f\r")
+  by_hand = desk.farm()
+  expect desk.shows("100 lifts in 22 visits")
+  desk.press("uF")
+  expect desk.shows("100 lifts in 22 visits") and desk.farm() == by_hand
+  expect not desk.reads("cheaper fixes")
+}
