@@ -30,6 +30,8 @@
 15. Asking for a lift list changes neither the board nor its file.
 16. A blade that's now in the repair shop is only sent to the yard when the planner sends that very
     blade there.
+17. `F` takes the first fix that `f` lists for each rotor, or says that it may have missed a cheaper
+    one.
 
 ## Other rules
 - A balance point is measured from the rotor's axis. A figure measured from the blade's root needs
@@ -67,10 +69,11 @@
 - Of fixes that tie in visits, lifts and imbalance, spares come first, in the order A, B, C, AB, AC,
   BC, ABC. The rest go by this rotor's position, then the other rotor's row, then its position, with
   a swap before a chain.
-- Where dozens of turbines already exchange blades with each other, `f` and `F` don't wait to count
-  every fix's visits. They estimate those that they can't count in time, to choose among the fixes.
-  `f` then says that cheaper ones may be missing, and `F` may apply one that isn't first in `f`'s
-  list. The figures shown are still true, and a rotor that has a fix still gets one.
+- Where many turbines already exchange blades with each other, `f` and `F` don't wait to count every
+  fix's visits. They estimate those that they can't count in time, and then say "A tangled plan:
+  cheaper fixes may be missing." The figures shown are still true, and a rotor that has a fix still
+  gets one.
+- `F` shares its time among the rotors, so it may have to estimate, and say so, where `f` wouldn't.
 - A lift is one removal or one fitting, so moving a blade between positions takes two. A move
   between the yard and the shop takes none, and is listed separately.
 - The lift list begins by naming every rotor that won't pass once it's carried out.

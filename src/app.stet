@@ -1,7 +1,7 @@
 // The state of the interface, and what the planner can do to it. Nothing here uses the terminal.
 import ./board { Blade, Board, Place, Position, Refusal, Turbine }
 import ./fixes { Fix }
-import ./quotes
+import ./quotes { FixedFarm }
 import ./survey { Survey }
 import ./wording
 
@@ -221,20 +221,21 @@ pub fn App.apply_fix(edit self, fix: Fix) {
 }
 
 pub fn App.fix_farm(edit self) {
-  claim @survey.farm == quotes.fix_farm((old @survey).farm)
+  claim @survey.farm == quotes.fix_farm((old @survey).farm).farm
 
   @adopt_fixes(quotes.fix_farm(@survey.farm))
 }
 
-fn App.adopt_fixes(edit self, fixed: Board) {
+fn App.adopt_fixes(edit self, fixed: FixedFarm) {
   // The fixes reach the board that's shown and saved.
-  claim @survey.farm == fixed
+  claim @survey.farm == fixed.farm
 
   before = copy @survey
-  if fixed == before.farm { return @warn("Found no fixes, so nothing changed.") }
-  @change_or_warn("", (edit farm) => farm = fixed)
+  if fixed.farm == before.farm { return @warn("Found no fixes, so nothing changed.") }
+  @change_or_warn("", (edit farm) => farm = fixed.farm)
+  caveat = if fixed.is_certain { "" } else { "\n{wording.tangled}" }
   @notice = Notice {
-    text: wording.farm_fixed(before.value, @survey.value),
+    text: wording.farm_fixed(before.value, @survey.value) + caveat,
     effect: wording.extra_work(before.work, @survey.work),
   }
 }

@@ -16,6 +16,9 @@ const effort_per_quote = 400_000
 // many.
 const quotes_per_farm = 70
 
+// How many of those rotors can get a whole list after all, if their share leaves any doubt.
+const second_tries_per_farm = 7
+
 // `work` is that of the whole plan, once it has the fix.
 pub data Quote { fix: Fix, work: CraneWork }
 
@@ -85,26 +88,53 @@ spec fn has_no_fix_left(farm: Board) -> Bool {
   every row, _ in farm.turbines { is_passing(farm, row) or not has_fix(farm, row) }
 }
 
+// `is_certain` is false if any of the fixes may not have been its rotor's cheapest.
+pub data FixedFarm { farm: Board, is_certain: Bool }
+
 // Goes down the board and applies each rotor's first fix, until a round changes nothing.
-pub fn fix_farm(farm: Board) -> Board {
-  claim does_no_harm(farm, result)
+pub fn fix_farm(farm: Board) -> FixedFarm {
+  claim does_no_harm(farm, result.farm)
 
   // **Nothing left.**
-  claim has_no_fix_left(result)
+  claim has_no_fix_left(result.farm)
 
   failing = farm.turbines.count(turbine => balance.judge(farm, turbine).verdict is not :passes)
-  count = (quotes_per_farm / max(failing, 1)).clamp(1, listed_count)
+  var chooser = Chooser { share: (quotes_per_farm / max(failing, 1)).clamp(1, listed_count) }
   var stock = Stock.new(farm)
   loop {
     invariant does_no_harm(farm, stock.farm)
 
-    has_changed = fix_each_rotor(edit stock, count)
-    if not has_changed { return stock.farm }
+    has_changed = fix_each_rotor(edit stock, edit chooser)
+    if not has_changed {
+      return FixedFarm { farm: stock.farm, is_certain: chooser.is_certain }
+    }
   }
 }
 
+// Chooses fixes for a whole farm in a limited time. `share` is how many quotes each rotor gets.
+type Chooser { share: Size, second_tries: Int = second_tries_per_farm, is_certain: Bool = true }
+
+fn Chooser.first_fix(edit self, stock: Stock, row: Size) -> Fix? {
+  claim if result is some(fix) {
+    is_true_fix(stock.farm, row, fix)
+  } else {
+    not has_fix(stock.farm, row)
+  }
+
+  var listed = shortlist(stock, row, @share)
+  if not listed.is_certain and @share < listed_count and @second_tries > 0 {
+    listed = shortlist(stock, row)
+
+    // If even that leaves a doubt, the plan is too tangled for more tries to be worth their time.
+    @second_tries = if listed.is_certain { @second_tries - 1 } else { 0 }
+  }
+
+  if not listed.is_certain { @is_certain = false }
+  listed.quotes.first()?.fix
+}
+
 // Returns whether it changed anything.
-fn fix_each_rotor(edit stock: Stock, count: Size) -> Bool {
+fn fix_each_rotor(edit stock: Stock, edit chooser: Chooser) -> Bool {
   claim does_no_harm((old stock).farm, stock.farm)
   claim result or has_no_fix_left(stock.farm)
 
@@ -115,9 +145,8 @@ fn fix_each_rotor(edit stock: Stock, count: Size) -> Bool {
     }
 
     if fixes.passes(stock.farm, row) { continue }
-    listed = shortlist(stock, row, count)
-    first = listed.quotes.first() else continue
-    fixed = first.fix.applied_to(stock.farm)
+    first = chooser.first_fix(stock, row) else continue
+    fixed = first.applied_to(stock.farm)
     proof fixes.harmless_in_turn((old stock).farm, stock.farm, fixed)
     stock = Stock.new(fixed)
     has_changed = true

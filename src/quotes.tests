@@ -32,10 +32,11 @@ test "fixing the farm is taking each rotor's first fix, round after round" (seed
     }
   }
 
-  expect fix_farm(farm) == expected
+  expect fix_farm(farm) == FixedFarm { farm: expected, is_certain: true }
 }
 
 test "a very tangled plan is fixed too" {
   farm = tangled_farm()
-  expect fix_farm(farm) == shortlist(Stock.new(farm), 0).quotes[0].fix.applied_to(farm)
+  expected = shortlist(Stock.new(farm), 0).quotes[0].fix.applied_to(farm)
+  expect fix_farm(farm) == FixedFarm { farm: expected, is_certain: false }
 }

@@ -36,7 +36,7 @@ test "the list numbers the lifts, groups them by visit and warns of rotors that 
 
 expect text(Survey.new(full_farm(1))) == "0 lifts in 0 visits"
 
-fn fixed_example() -> Board { quotes.fix_farm(example_farm()) }
+fn fixed_example() -> Board { quotes.fix_farm(example_farm()).farm }
 
 test "a list that starts at a turbine has its lifts first, and is numbered from 1" {
   survey = Survey.new(fixed_example())

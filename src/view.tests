@@ -340,7 +340,7 @@ test "F fixes the whole farm from any pane, and one undo takes it all back" {
   var desk = Desk.new(example_farm())
   desk.press("\t".repeat(each(0..3)) + "F")
   expect desk.shows("4 more rotors pass, and none is left.") and desk.shows("+7 lifts, +5 visits")
-  expect imbalances(desk) == "28.7 23.9 19.1 19.5 25.6 27.8"
+  expect imbalances(desk) == "28.7 23.9 19.1 19.5 25.6 27.8" and not desk.reads("cheaper fixes")
   desk.press("F")
   expect desk.shows("Found no fixes")
   desk.press("u")

@@ -6,6 +6,7 @@ import ./survey { Survey }
 
 pub const no_blade = "There's no blade here."
 pub const no_turbine = "There's no turbine here. Press t to add one."
+pub const tangled = "A tangled plan: cheaper fixes may be missing."
 
 pub fn crane_work(work: CraneWork) -> Text {
   bound = if work.is_fewest { "" } else { " (fewer may do)" }
