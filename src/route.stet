@@ -74,23 +74,44 @@ fn Tour.finish(edit self, turbine: Int) {
   @length += 1
 }
 
+// How long a list has to be to have an item for each of these turbines.
+fn span(transfers: [Transfer]) -> Size {
+  var size = 0
+  for (from, to) in transfers { size = max(size, max(from, to) + 1) }
+  size
+}
+
 // Returns the transfers that are on cycles, in groups that have no turbine in common.
 fn tangles(transfers: [Transfer]) -> List<List<Transfer>> {
-  turbines = Set.of(transfers.flat_map(((from, to)) => [from, to])).keys()
-  var group_of = Map<Int, Int>()
-  for group, members in graph.strongly_connected_components(turbines, transfers) {
-    for turbine in members { group_of[turbine] = group }
+  links = graph.Graph.from_edges(span(transfers), transfers) else panic("turbines count from 0")
+  groups = links.strongly_connected_components()
+  if groups.count == 1 { return [copy transfers] }
+  on_cycles = transfers.filter(((from, to)) => groups.labels[from] == groups.labels[to])
+  on_cycles.group_by(((from, _)) => groups.labels[from]).values()
+}
+
+// Numbers the turbines afresh, with no gaps, to keep the search's lists short. Also returns the old
+// number of each.
+fn renumber(transfers: [Transfer]) -> (List<Transfer>, List<Int>) {
+  var numbers = List.filled(span(transfers), -1), old_numbers = List<Int>()
+  for (from, to) in transfers {
+    for turbine in [from, to] {
+      if numbers[turbine] >= 0 { continue }
+      numbers[turbine] = old_numbers.size
+      old_numbers.push(turbine)
+    }
   }
 
-  on_cycles = transfers.filter(((from, to)) => group_of[from] == group_of[to])
-  on_cycles.group_by(((from, _)) => group_of[from]).values()
+  (transfers.map(((from, to)) => (numbers[from], numbers[to])), old_numbers)
 }
 
 // Returns turbines that break all the cycles, and as few as it can find.
 fn Search.break_cycles(edit self, transfers: [Transfer]) -> List<Int> {
   @effort_left -= transfers.size
+  (renumbered, old_numbers) = renumber(transfers)
   var chosen = List<Int>()
-  for tangle in tangles(transfers) { chosen.append(@break_tangle(tangle)) }
+  for tangle in tangles(renumbered) { chosen.append(@break_tangle(tangle)) }
+  for edit turbine in chosen { turbine = old_numbers[turbine] }
   chosen
 }
 
@@ -99,15 +120,15 @@ fn Search.break_tangle(edit self, tangle: [Transfer]) -> List<Int> {
     return @break_at(tangle, looped)
   }
 
-  var given = Map<Int, Int>(), received = Map<Int, Int>()
+  var given = List.filled(span(tangle), 0), received = List.filled(given.size, 0)
   for (from, to) in tangle {
-    given.increment(from)
-    received.increment(to)
+    given[from] += 1
+    received[to] += 1
   }
 
   // If a turbine has only one donor or one recipient, that one is on all of its cycles, and so is
   // at least as good a choice.
-  turbines = given.keys()
+  turbines = tangle.map(((from, _)) => from)
   if turbines.first_where(turbine => min(given[turbine], received[turbine]) == 1) is some(minor) {
     return @break_cycles(bypass(tangle, minor))
   }
@@ -136,13 +157,13 @@ fn without(transfers: [Transfer], turbine: Int) -> List<Transfer> {
 
 // Rules a turbine out as a choice, but keeps its cycles, by joining its donors to its recipients.
 fn bypass(transfers: [Transfer], turbine: Int) -> List<Transfer> {
-  var joined = Set.of(without(transfers, turbine))
+  var joined = without(transfers, turbine)
   outgoing = transfers.filter(((from, _)) => from == turbine)
   for (donor, _) in transfers.filter(((_, to)) => to == turbine) {
-    for (_, recipient) in outgoing { joined.add((donor, recipient)) }
+    for (_, recipient) in outgoing { joined.push_unique((donor, recipient)) }
   }
 
-  joined.keys()
+  joined
 }
 
 // Counts the second visits that a route needs, for many plans that differ only a little. They share
