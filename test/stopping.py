@@ -172,7 +172,7 @@ def stop_during_any_slow_work():
 
 def stop_with_keys_typed_ahead():
     """Moves are still made, but not f or F, nor what would mean something else without them."""
-    board = shuffled_farm(150)
+    board = shuffled_farm(500)
     places = lambda text: {blade["serial"]: blade["planned"] for blade in json.loads(text)["blades"]}
     for stopped_key in [b"f", b"F"]:
         planner = Planner(board)
