@@ -221,6 +221,12 @@ fn print_lifts(take farm: Board, from: Text?) -> u8 {
 }
 
 fn main() -> u8 {
+  // **Printed as a last resort.** What's announced is what became of the board.
+  claim after save_at_end(_, _, _) returned _ { announce called }
+  claim before announce(told, _) {
+    every save_at_end returned found { identical(told, found) }
+  }
+
   options = cli.read<Options>("blades") catch e { return cli.report(e) }
 
   // A `where` on Options could say this, but `stet needs` would lose track of which file is used.
