@@ -4,6 +4,7 @@
 // has stalled would keep the last save from being made.
 import screen_io { ScreenIo }
 import system { Stdout }
+import terminal
 
 // What the terminal has yet to take.
 pub data Unsent { bytes: List<u8> = [] }
@@ -13,15 +14,32 @@ fn Unsent.remove_all(edit self) -> List<u8> { replace(edit @bytes, []) }
 
 pub shared port Backlog = Unsent { add, remove_all }
 
-pub data Interruptible {}
+type Postponed {}
+
+Postponed is Stdout {
+  forward write_unbuffered
+
+  fn write(self, data: [u8]) { Backlog.add(data) }
+  fn flush(self) -> Stdout.flush { :done }
+}
+
+// Wraps the screen's own ScreenIo.
+pub data Interruptible { screen: terminal.Screen }
 
 pub Interruptible is ScreenIo {
-  forward size, palette, is_full_screen, hold, release, read, wait_for_resize
+  forward size, palette, is_full_screen, hold, release, read
 
   fn write(self, text: Str) { Backlog.add(text) }
 
   fn draw(self, text: Str) -> ScreenIo.draw { send(text) }
 
+  // This writes too, to take the screen back if the program was stopped and resumed.
+  fn wait_for_resize(self) -> ScreenIo.wait_for_resize {
+    is_resized = with Stdout = Postponed {} { @screen.wait_for_resize() }
+    if is_resized { :resized } else { :canceled }
+  }
+
+  // Suspending blocks, so it only begins once the terminal has taken the backlog.
   fn suspend(self) -> ScreenIo.suspend {
     _ = send("")
     ScreenIo.suspend()

@@ -129,12 +129,17 @@ fn show_aside(
 
 // Runs the view until it ends, and then makes the last save. That comes before the terminal is put
 // back, which never finishes if it has stalled.
-fn run_and_save(edit state: State, path: Path, edit fate: Fate) -> ui.Ending {
+fn run_and_save(
+  screen: terminal.Screen,
+  edit state: State,
+  path: Path,
+  edit fate: Fate,
+) -> ui.Ending {
   claim before display.finish() { save_at_end called }
 
   options = ui.Options { theme: view.theme, uses_mouse: false }
   with Backlog = display.Unsent {} {
-    ending = with ScreenIo = display.Interruptible {} {
+    ending = with ScreenIo = display.Interruptible { screen } {
       ui.run(edit state, options, (edit draft, edit provider) => {
         show(edit draft, edit provider)
         with ui.View = edit provider { autosave(edit draft) }
@@ -150,7 +155,7 @@ fn run_and_save(edit state: State, path: Path, edit fate: Fate) -> ui.Ending {
 // Takes over the terminal for the session, and then puts it back.
 fn run_on_screen(edit state: State, path: Path, edit fate: Fate) -> ui.Ending {
   (ending, received) = terminal.full_screen(time_to_stop, screen => with ScreenIo = screen.io() {
-    run_and_save(edit state, path, edit fate)
+    run_and_save(screen, edit state, path, edit fate)
   })
 
   // If a signal stopped the program, it exits by that signal once main has returned.

@@ -114,6 +114,16 @@ def stop_a_stalled_terminal_in_every_way():
         assert planner.exit_code() == -case[2] and planner.has_kept_move(), case
 
 
+def stop_a_stalled_terminal_after_resuming():
+    planner = Planner(EXAMPLE)
+    planner.make_unsaved_move()
+    planner.stall_output()
+    for each in [signal.SIGSTOP, signal.SIGCONT, signal.SIGTERM]:
+        time.sleep(0.5)
+        os.kill(planner.pid, each)
+    assert planner.exit_code() == -signal.SIGTERM and planner.has_kept_move()
+
+
 def slot(number):
     return {"rotor": {"turbine": f"T{number // 3}", "position": "abc"[number % 3]}}
 
@@ -188,6 +198,7 @@ def stop_with_keys_typed_ahead():
 
 stop_with_output_unread()
 stop_a_stalled_terminal_in_every_way()
+stop_a_stalled_terminal_after_resuming()
 stop_during_a_slow_f()
 stop_during_any_slow_work()
 stop_with_keys_typed_ahead()
