@@ -1,12 +1,5 @@
 # Notes
 
-## Open questions
-- What should `L` and `--from` do at a turbine that's to get a blade from another rotor? Its lifts
-  can't all come first, since that blade would be fitted before it had been removed (rule 3). Today
-  they give the usual list and say that it can't start there, even if the usual list happens to open
-  with that turbine's removals. They could instead do what's possible there first and come back for
-  the rest, which may cost another visit.
-
 ## Rules that must always hold
 1. Each blade is in exactly one place, and no position holds two blades, now or in the plan.
 2. A rotor passes only with three compatible blades within its tolerance.
@@ -82,6 +75,7 @@
 - It can't start at a turbine that has no lifts, or that's to get a blade from another rotor. The
   usual list is then given, with "Can't start at NAME: " and the reason straight under its heading,
   and `--from` still exits with code 0. Of several such blades, it names the first to be fitted.
+  That holds even if the usual list happens to open with that turbine's removals.
 - `L` closes a list that `L` opened, as do Esc, `q` and `l`. It doesn't close the usual list.
 - `--from` reads a name as a form does. An unknown turbine is refused with exit code 1, and `--from`
   without `--lifts` with exit code 2.

@@ -39,6 +39,9 @@ The board shows the plan, and `*` marks a blade that has yet to be moved. A blad
 its mass times its balance point, **measured from the rotor's axis**. A rotor's imbalance is the
 vector sum of its three moments, 120° apart, in kg·m. NOTES.md has the other rules.
 
+You can try a blade from the repair shop on a rotor. If a spare or a fix then takes it off, it goes
+back to the shop. It only goes to the yard if you send it there.
+
 ## Starting where the crane stands
 `L` and `--from` put all of one turbine's lifts first, as visit 1, and the other visits follow in
 their usual order. That can't be done if the turbine has no lifts, or **if it's to get a blade from
@@ -56,10 +59,12 @@ the board and takes each rotor's first fix, round after round, until none is lef
 the best possible plan,** since an early fix may take a blade that a later rotor needed more. One
 undo takes back a fix, or all that `F` did.
 
+Ctrl-C waits for `F` to finish, and its plan is saved.
+
 With 200 turbines, a third of them failing, and 50 spares, `f` takes a few hundredths of a second and
 `F` under a second. If dozens of turbines already exchange blades with each other, they take about
-half a second and five, and may miss a cheaper fix, as NOTES.md explains. Each further tangle of
-that size adds as much again.
+half a second and five, and each further tangle of that size adds as much again. To keep to those
+times they may have to estimate, and then they say "A tangled plan: cheaper fixes may be missing."
 
 ## If it says NOT SAVED
 The file can't be written, or something else has changed it. If that's still so when you quit, press
@@ -68,6 +73,16 @@ first. For farm.json, look for **farm.json.unsaved-1**, or the lowest higher num
 free. If there are several, go by their dates. A copy opens like any board, and stays until you
 delete it. If it can't be written either, as on a full disk, the board is printed, so quit with `q`
 if you can.
+
+Your board never writes over what someone else has saved, even if the two once matched. It needs no
+copy while it's the same as the file, or if you've saved nothing and are back at the board that you
+opened.
+
+Saving has these limits:
+- An open board doesn't show what someone else has saved since.
+- A missing or read-only folder can't take a copy either.
+- A copy has a new file's permissions.
+- A save parts a file from its hard links.
 
 To write that copy, the program's limits in package.stet let it edit any file that you can, since no
 narrower limit names a file beside yours. "Saving" below says what it really writes.
@@ -89,6 +104,8 @@ turbines.
 - Each of those is refused exactly when NOTES.md says so, and then changes nothing.
 - Marking a move as done always puts that blade in its planned place, and any blade that still hung
   there in the yard. It changes no blade's plan, and records no other blade as fitted.
+- No change sends a blade that's now in the repair shop to the yard, except a move of that very
+  blade. Where another would push it off a rotor into the yard, it goes back to the shop.
 - Every change keeps the board from before it. Undo brings that back, and redo reverses an undo.
 
 A move, a fix and a blade that's marked as done are proved to reach the board that's shown. For
@@ -102,8 +119,9 @@ invisible characters or in how an accent is encoded. One with another kind of hy
   set that passes, no two moments differ by more than 1.155 tolerances.
 - The ranking offers each yard blade of the right type once, and no other.
 - A spare's imbalance and verdict are those that the rotor would have with it. Any other gaps are
-  taken to be filled as well as they can be, from the other spares and the blade that it replaces.
-  It has no imbalance only if there are too few of those to complete the rotor.
+  taken to be filled as well as they can be, from the other spares and the blade that it replaces,
+  unless that goes back to the shop. It has no imbalance only if there are too few of those to
+  complete the rotor.
 - No spare is ranked above one that could reach a lower imbalance. Ties go as NOTES.md says.
 
 The extra crane work beside each spare is only tested.
@@ -112,7 +130,8 @@ The extra crane work beside each spare is only tested.
 - Each fix that's listed is one of the three kinds, and a rotor's list is empty only if no choice of
   blades makes one. `f` opens its list exactly when the rotor doesn't pass and has a fix.
 - After a fix or `F`, every rotor that has changed passes, and so does every one that passed before.
-  Only the plan changes, and no blade enters or leaves the repair shop.
+  Only the plan changes. A blade that it has in the repair shop stays there, and the only ones that
+  join it are those that are in the shop now.
 - A listed fix's imbalances and crane work are those of the board that applying it gives, and the
   list is in order of visits, then lifts, then the higher of its imbalances.
 - `F` either changes nothing, or leaves no failing rotor that has a fix. That it finishes the job
@@ -121,8 +140,7 @@ The extra crane work beside each spare is only tested.
 
 **That the fixes are the best ones is only tested,** against trying every move on small farms. That
 covers which ten are listed, the yard blades that each takes, ties, and that `F` takes each rotor's
-first fix. If some 16 or more turbines already exchange blades, `F` can take a costlier fix with no
-warning (see REVIEWS.md).
+first fix. That `F` warns whenever it may not have is only tested too, against `f` on tangled plans.
 
 **The lift list**
 - It never fits a blade before it has been removed from its old rotor, or before the blade in its
@@ -153,8 +171,8 @@ list after a refusal, and that it has as many visits as the usual list.
 
 **Saving**
 - An ordinary save writes only the board, and only to the file that you named.
-- It writes only on condition that the file still holds what this program last read or tried to
-  write.
+- It writes only on condition that the file still holds what this program opened or has written.
+  A write that's refused because the file has changed never counts as its own.
 - A save only succeeds if the board has just been written to the file or found there, or if it's
   still as you opened it and nothing has been saved. After one that fails, the board doesn't count
   as saved.
@@ -162,14 +180,15 @@ list after a refusal, and that it has as many visits as the usual list.
   fails too.
 - The copy is the only other write. It has the same board, and takes the lowest number that's free.
 
-**That a save is made at all is only tested,** both after each change and at each kind of ending. If
-the program is stopped while `f` still has over 5 seconds of work to do, there's no last save and no
-copy (see REVIEWS.md). Also only tested are reading the board back, a copy's name, the retry, a
-failing disk, a kill or a power cut during a save, and two planners at once.
+**That a save is made at all is only tested,** both after each change and at each kind of ending,
+including on a stalled terminal and during slow work. Also only tested are reading the board back,
+finding it in a file with another layout, telling whether a failed write reached the file, a copy's
+name, the retry, a failing disk, a kill or a power cut during a save, and several planners at once.
 
 If another kind of program, such as an editor, writes the file in the instant of a save, its write
 can be lost. On a shared folder with no hard links, that can also happen to a file that it creates
-under a copy's name in the instant of the copy.
+under a copy's name in the instant of the copy. If your write fails in the instant that a colleague
+saves the very same board, their save is taken for yours.
 
 **A refused file**
 - A mistake that's named is really among the file's turbines and blades. One is always found if a
