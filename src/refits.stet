@@ -186,6 +186,8 @@ fn closest_set(
       spec before_b = to_beat(best, tolerance)
       for k, c in for_c {
         invariant to_beat(best, tolerance) <= before_b
+
+        // Nor can any that's been tried at C, with these two.
         invariant every done in 0..k { not can_reach(a, b, for_c[done], to_beat(best, tolerance)) }
 
         if improvement(best, a, b, c, tolerance) is some(better) { best = better }
