@@ -30,16 +30,20 @@ pub fn Desk.press(edit self, keys: Str) {
   _ = @frame()
 }
 
-// Whether a row of the screen has this text, ignoring the padding between words.
-pub fn Desk.shows(edit self, text: Str) -> Bool {
-  @frame().text().lines().any(line => line.words().list().join(" ").contains(text))
-}
+// Leaves one space between each word and the next.
+pub fn squeeze(text: Str) -> Text { text.words().list().join(" ") }
 
-// Whether the screen has all of this sentence, over however many rows.
-pub fn Desk.reads(edit self, sentence: Str) -> Bool {
+// The screen's rows, without the padding between words.
+pub fn Desk.rows(edit self) -> List<Text> { @frame().text().lines().map(line => squeeze(line)) }
+
+// Whether one of those rows has this text.
+pub fn Desk.shows(edit self, text: Str) -> Bool { @rows().any(row => row.contains(text)) }
+
+// Whether the screen has all these words in order, over however many rows.
+pub fn Desk.reads(edit self, words: Str) -> Bool {
   screen = @frame().text()
   unboxed = unicode.split_where(screen, c => c is '─'..='╿').join(" ")
-  unboxed.words().list().join(" ").contains(sentence)
+  squeeze(unboxed).contains(squeeze(words))
 }
 
 pub fn Desk.highlighted(edit self) -> Text { ui.highlighted_text(@frame()).trim() }

@@ -1,6 +1,6 @@
 import random
 import ./board { Turbine }
-import ./desk { Desk, down, escape, right }
+import ./desk { Desk, down, escape, right, squeeze }
 import ./farms {
   example_farm, farm_of, farm_with_each_fix, farm_with_one_chain, find, random_farm, slot,
   tangled_farm,
@@ -9,8 +9,8 @@ import ./trials
 import ./balance
 
 // The list's rows as the screen shows them, without their padding.
-fn rows(edit desk: Desk) -> List<Text> {
-  lines = desk.frame().text().lines().map(line => line.replace("│", " ").words().list().join(" "))
+fn fix_rows(edit desk: Desk) -> List<Text> {
+  lines = desk.rows().map(row => squeeze(row.replace("│", " ")))
   lines.filter(line => fixes.Kind.all.any(kind => line.starts_with(kind.label)))
 }
 
@@ -38,7 +38,7 @@ test "a swap is listed from any position, Esc changes nothing, and Enter applies
   var desk = Desk.new(example_farm())
   desk.press(down + down + right.repeat(each(0..3)) + "f")
   expect desk.shows("Fixes for WTG-03")
-  expect rows(edit desk) == ["Swap C 19.1 WTG-04 19.5 +4 lifts, +3 visits"]
+  expect fix_rows(edit desk) == ["Swap C 19.1 WTG-04 19.5 +4 lifts, +3 visits"]
   expect desk.shows("L-1190 to WTG-04 B") and desk.shows("L-1165 to WTG-03 C")
   desk.press(escape)
   expect desk.shows("0 lifts in 0 visits") and desk.farm() == example_farm()
@@ -53,7 +53,7 @@ test "a swap is listed from any position, Esc changes nothing, and Enter applies
 test "two spares are one fix, which one undo takes back" {
   var desk = Desk.new(example_farm())
   desk.press(down.repeat(5) + "f")
-  expect rows(edit desk) == ["Spares B C 27.8 +2 lifts, +1 visit"]
+  expect fix_rows(edit desk) == ["Spares B C 27.8 +2 lifts, +1 visit"]
   expect desk.shows("V-2118 to WTG-06 B") and desk.shows("V-2119 to WTG-06 C")
   desk.press("\r")
   expect desk.shows("WTG-06 V-2310 *V-2118 *V-2119 27.8")
@@ -66,14 +66,14 @@ test "putting blades back where they hang saves crane work" {
   desk.press(("y" + right).repeat(3))
   expect desk.shows("3 lifts in 1 visit")
   desk.press("f")
-  expect rows(edit desk) == ["Spares A B C 28.7 -3 lifts, -1 visit"]
+  expect fix_rows(edit desk) == ["Spares A B C 28.7 -3 lifts, -1 visit"]
   expect desk.reads("L-1041 to WTG-01 A L-1042 to WTG-01 B L-1043 to WTG-01 C")
 }
 
 test "fewer visits come before less imbalance, and a chain starts at the other rotor" {
   var desk = Desk.new(farm_with_each_fix())
   desk.press("f")
-  expect rows(edit desk) == [
+  expect fix_rows(edit desk) == [
     "Spares C 50.0 +2 lifts, +1 visit",
     "Chain C 40.0 T3 20.0 +4 lifts, +2 visits",
     "Swap C 20.0 T2 0.0 +4 lifts, +3 visits",
@@ -89,7 +89,7 @@ test "fewer visits come before less imbalance, and a chain starts at the other r
 test "a chain has to leave the other rotor within its own tolerance" {
   var desk = Desk.new(farm_with_one_chain(50))
   desk.press("f")
-  expect rows(edit desk) == ["Chain C 50.0 T2 50.0 +3 lifts, +2 visits"]
+  expect fix_rows(edit desk) == ["Chain C 50.0 T2 50.0 +3 lifts, +2 visits"]
   expect desk.reads("2A to T1 C S1 to T2 A")
 
   desk = Desk.new(farm_with_one_chain(49.9))
@@ -118,7 +118,7 @@ test "ten fixes and six moves fit 80 by 24, and long names show their ends" {
 
   var desk = Desk.new(farm)
   desk.press("f" + down.repeat(5))
-  listed = rows(edit desk)
+  listed = fix_rows(edit desk)
   expect listed.size == 10 and listed[5] == "Spares A B C 0.0 +6 lifts, +1 visit"
   expect listed[9].starts_with("Chain C 40.0 …")
     and listed[9].ends_with("-T2 0.0 +4 lifts, +2 visits")
@@ -132,7 +132,7 @@ test "ten fixes and six moves fit 80 by 24, and long names show their ends" {
 test "it says so if the plan is too tangled to compare every fix" {
   var desk = Desk.new(tangled_farm())
   desk.press("f")
-  expect desk.shows("cheaper fixes may be missing.") and rows(edit desk).size == 10
+  expect desk.shows("cheaper fixes may be missing.") and fix_rows(edit desk).size == 10
 }
 
 test "each row shows the imbalances and the crane work that Enter then gives" (
@@ -145,7 +145,7 @@ test "each row shows the imbalances and the crane work that Enter then gives" (
   for row in 0..farm.turbines.size {
     expected = trials.ranked(farm, row)
     desk.press("f")
-    listed = rows(edit desk)
+    listed = fix_rows(edit desk)
     expect listed.size == min(expected.size, 10)
     if not listed.is_empty() {
       chosen = steps % listed.size

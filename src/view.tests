@@ -180,15 +180,12 @@ test "l shows the lift list, which scrolls" {
   expect desk.screen.dialog is none and not desk.session.has_quit()
 }
 
-// Whether the screen has this list, from its heading on.
-fn Desk.lists(edit self, list: Str) -> Bool { @reads(list.words().list().join(" ")) }
-
 test "L starts the list at the cursor's turbine, and leaves l, the board and undo as they were" {
   var desk = Desk.new(example_farm())
   desk.press("F" + down.repeat(5) + right.repeat(each(0..3)))
   fixed = desk.farm()
   desk.press("L")
-  expect desk.lists(farms.fixed_example_from_wtg_06)
+  expect desk.reads(farms.fixed_example_from_wtg_06)
   desk.press(escape)
   expect desk.farm() == fixed and desk.shows("Crane: 7 lifts in 5 visits")
   desk.press("l")
@@ -459,7 +456,7 @@ fn marked(shown: Blade) -> Text {
 // Reads the screen against the board alone, and not against the survey that it was drawn from.
 fn expect_true_to_board(edit desk: Desk) {
   farm = desk.farm()
-  rows = desk.frame().text().lines().map(line => line.words().list().join(" "))
+  rows = desk.rows()
   screen = rows.join("\n")
   var passing = 0
   for turbine in farm.turbines {
