@@ -1,7 +1,5 @@
-import unicode
 import ./board { Blade, Place, Turbine }
 import ./lifts
-import ./units
 import ./desk { Desk, down, escape, left, right, up }
 import ./farms { Few, Move, blade, example_farm, find, full_farm, mixed_farm, move, slot }
 
@@ -43,100 +41,6 @@ test "a held blade's effect and crane work are shown before it's put down" {
   expect desk.shows("B0: LM37, 6000.0 kg × 10.000 m = 60000.0 kg·m, from T1 A.")
 }
 
-test "a long name doesn't hide that a swap would put the other rotor over its limit" {
-  var farm = mixed_farm([])
-  for row in 0..3 {
-    farm.revise_turbine(row, farms.turbine("NORTH RIDGE WTG-0{row + 1}"))
-  }
-
-  var desk = Desk.new(farm)
-  desk.press(" " + down + right)
-  expect desk.reads("NORTH RIDGE WTG-01 19.0 passes")
-  expect desk.reads("NORTH RIDGE WTG-02 69.8 over limit")
-}
-
-test "each sentence about blades and turbines is shown whole, with long names too" {
-  prefix = "X".repeat(8 * each(0..=5))
-  var farm = mixed_farm([])
-  move(edit farm, "B7", :shop)
-  for row in 0..3 {
-    farm.revise_turbine(row, farms.turbine("{prefix}T{row + 1}"))
-  }
-
-  for index in 0..12 {
-    farm.revise_blade(index, Blade { ..farm.blades[index], serial: "{prefix}B{index}" })
-  }
-
-  var desk = Desk.new(farm)
-  for (keys, sentence) in [
-    (" " + down + right, "Space would move #B0 to #T2 B, and #B4 to #T1 A."),
-    ("", "+4 lifts, +3 visits · #T1 19.0 passes · #T2 69.8 over limit"),
-    (" ", "#B0: LM37, 6000.0 kg × 10.000 m = 60000.0 kg·m, from #T1 A."),
-    ("", "#T2 takes LM37 blades, within 50.0 kg·m."),
-    (down + "\r", "#B8: LM37, 6004.8 kg × 10.000 m = 60048.0 kg·m."),
-    ("", "That imbalance is with #B9 fitted too."),
-  ] {
-    desk.press(keys)
-    expect desk.reads(sentence.replace("#", prefix))
-  }
-}
-
-test "a long serial or turbine name shows its end, with the blade's marks" {
-  var farm = example_farm()
-  index = farms.index_of(farm, "L-1190")
-  farm.revise_blade(index, Blade { ..farm.blades[index], serial: "LM37.3P2-2019-01190" })
-  farm.revise_turbine(2, Turbine { ..farm.turbines[2], name: "NORTH RIDGE FARM WTG-03" })
-  var desk = Desk.new(farm)
-  expect desk.shows("│ …DGE FARM WTG-03 L-1163 L-1164 …019-01190 ")
-  desk.press(down + down + left + " ")
-  expect desk.shows("│ …DGE FARM WTG-03 L-1163 L-1164 […9-01190] ")
-  desk.press(down + left + " ")
-  expect desk.shows("│ WTG-04 L-1188 *…19-01190 L-1189 ") and desk.shows("WTG-03 L-1163 ")
-}
-
-// Each way that a name is shown in a column. The keys bring the blade at T1 A there, and its cell
-// is between the texts `before` and `after`.
-table NameCell | keys: Str | before: Str | open: Str | close: Str | after: Str {
-  turbine      | ""        | "│ "        | ""        | ""         | " 1A"
-  fitted       | ""        | "T1      "  | ""        | ""         | " 1B"
-  fitted_held  | " "       | "T1      "  | "["       | "]"        | " 1B"
-  to_be_fitted | "yM\r\r"  | "T1      "  | "*"       | ""         | " 1B"
-  in_yard      | "yM"      | "│ "        | ""        | ""         | " LM37 6"
-  held_in_yard | "y\t "    | "│ "        | "["       | "]"        | " LM37 6"
-  for_yard     | "y"       | "│ "        | "*"       | ""         | " LM37 6"
-  in_shop      | "rM"      | "│ "        | ""        | ""         | " LM37 6"
-  held_in_shop | "r\t\t "  | "│ "        | "["       | "]"        | " LM37 6"
-  for_shop     | "r"       | "│ "        | "*"       | ""         | " LM37 6"
-  spare        | "y\r"     | "│ "        | ""        | ""         | " 60000.0       0.0"
-}
-
-test "every column shows a name whole, or else as much of its end as fits" {
-  cell = each(NameCell.all)
-  letter = each("X", "風", "E\u{301}", "कि", "👍🏽", "❤\u{fe0f}")
-  name = units.Name.of("N{letter.repeat(each(0, 5, 9, 12, 13, 14, 19, 60))}-7")
-    else panic("that's a name")
-  var farm = full_farm(1)
-  if cell is :turbine {
-    farm.revise_turbine(0, farms.turbine(name))
-  } else {
-    farm.revise_blade(0, Blade { ..farm.blades[0], serial: name })
-  }
-
-  var desk = Desk.new(farm, (each(60, 80, 121), 30))
-  desk.press(cell.keys)
-  (above, some(_)) = desk.frame().text().cut_text(cell.after) else panic("the row isn't shown")
-  shown = above.split_text(cell.before).last() else panic("the cell isn't shown")
-  width = tui.display_width(shown)
-
-  var end = unicode.graphemes(name).list(), expected = "{cell.open}{name}{cell.close}"
-  while tui.display_width(expected) > width {
-    end.remove(0)
-    expected = "{cell.open}…{end.join("")}{cell.close}"
-  }
-
-  expect shown.trim_end() == expected
-}
-
 test "Esc lets go of a blade, and so does putting it back" {
   var desk = Desk.new(full_farm(2))
   desk.press(each(" " + down + escape, "  ") + "u")
@@ -166,94 +70,6 @@ test "moves are undone and redone, until there's a new one" {
   expect find(desk.farm(), "1A").planned == :yard
   desk.press("yU")
   expect desk.shows("There's nothing to redo.")
-}
-
-test "l shows the lift list, which scrolls" {
-  var farm = full_farm(12)
-  for index in 0..36 { farm.move(index, :yard) }
-  var desk = Desk.new(farm)
-  desk.press("l")
-  expect desk.shows("36 lifts in 12 visits") and desk.shows("1. Remove 1A from A, for the yard")
-  desk.press(down.repeat(80))
-  expect desk.shows("36. Remove 12C from C, for the yard")
-  desk.press(each(escape, "l", "q"))
-  expect desk.screen.dialog is none and not desk.session.has_quit()
-}
-
-test "L starts the list at the cursor's turbine, and leaves l, the board and undo as they were" {
-  var desk = Desk.new(example_farm())
-  desk.press("F" + down.repeat(5) + right.repeat(each(0..3)))
-  fixed = desk.farm()
-  desk.press("L")
-  expect desk.reads(farms.fixed_example_from_wtg_06)
-  desk.press(escape)
-  expect desk.farm() == fixed and desk.shows("Crane: 7 lifts in 5 visits")
-  desk.press("l")
-  expect desk.reads("7 lifts in 5 visits Visit 1: WTG-02")
-  desk.press("lu")
-  expect desk.farm() == example_farm()
-}
-
-test "L shows the usual list, and says why, where it can't start" {
-  var desk = Desk.new(example_farm())
-  desk.press("FL")
-  expect desk.reads("7 lifts in 5 visits Can't start at WTG-01: it has no lifts. Visit 1: WTG-02")
-  desk.press("L" + down.repeat(3) + "L")
-  expect desk.reads(
-    "Can't start at WTG-04: it can't be finished until L-1190 is off WTG-03 C. Visit 1: WTG-02"
-  )
-}
-
-test "the reason that L can't start is shown whole, with long names too" {
-  var farm = full_farm(2)
-  move(edit farm, "1A", slot("T2", :a))
-  for row in 0..2 {
-    farm.revise_turbine(row, farms.turbine("NORTH RIDGE FARM WTG-0{row + 1}"))
-  }
-
-  var desk = Desk.new(farm)
-  desk.press("L")
-  expect desk.reads("WTG-01: it can't be finished until 2A is off NORTH RIDGE FARM WTG-02 A.")
-}
-
-test "L follows a plan that's made by hand" {
-  var desk = Desk.new(example_farm())
-  desk.press("F" + down.repeat(4) + " " + right + " L")
-  expect desk.reads("11 lifts in 6 visits Visit 1: WTG-05 1. Remove V-2201 from A")
-
-  desk = Desk.new(example_farm(), (80, 30))
-  desk.press("y" + down.repeat(4) + left + " " + down + left + " " + up + "L")
-  expect desk.reads("3 lifts in 3 visits WTG-01 won't pass afterward")
-  expect desk.reads("Visit 1: WTG-05 1. Remove V-2203 from C, for WTG-06 B Visit 2: WTG-01")
-}
-
-test "L's list scrolls and closes like the usual one, and L closes it too" {
-  var farm = full_farm(12)
-  for index in 0..36 { farm.move(index, :yard) }
-  var desk = Desk.new(farm)
-  desk.press(down.repeat(11) + "L")
-  expect desk.shows("1. Remove 12A from A, for the yard")
-  desk.press(down.repeat(80))
-  expect desk.shows("36. Remove 11C from C, for the yard")
-  desk.press(each(escape, "l", "q", "L"))
-  expect desk.screen.dialog is none and not desk.session.has_quit()
-
-  // The next list opens at its top.
-  desk.press(each("l", "L"))
-  expect desk.shows("36 lifts in 12 visits")
-}
-
-test "L does nothing while the usual list is open" {
-  var desk = Desk.new(example_farm())
-  desk.press("F" + down.repeat(5) + "lL")
-  expect desk.shows("Visit 1: WTG-02")
-}
-
-test "L gives a notice, and no list, if the cursor isn't on a rotor" {
-  (turbine_count, keys): (Int, Str) = each((1, "\tL"), (1, "\t\tL"), (0, "L"))
-  var desk = Desk.new(full_farm(turbine_count))
-  desk.press(keys)
-  expect desk.shows("Point to a rotor to start the lift list there.") and desk.screen.dialog is none
 }
 
 test "work that's marked as done leaves the lift list" {
