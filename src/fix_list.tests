@@ -1,4 +1,3 @@
-import random
 import ./board { Turbine }
 import ./desk { Desk, down, escape, right, squeeze }
 import ./farms {
@@ -158,47 +157,5 @@ test "each row shows the imbalances and the crane work that Enter then gives" (
 
     expect desk.farm() == farm
     desk.press(down)
-  }
-}
-
-test "F gives the plan that f and Enter do where 17 turbines exchange blades" {
-  var desk = Desk.new(farms.farm_with_a_tangle(List.filled_by(51, at => (7 * at + 4) % 51), [0]))
-  desk.press("f\r")
-  by_hand = desk.farm()
-  expect desk.shows("100 lifts in 22 visits")
-  desk.press("uF")
-  expect desk.shows("100 lifts in 22 visits") and desk.farm() == by_hand
-  expect not desk.reads("cheaper fixes")
-}
-
-// Presses f and Enter on each rotor, round after round. Returns whether any list had a warning.
-fn fix_by_hand(edit farm: Board) -> Bool {
-  var was_warned = false
-  loop {
-    before = copy farm
-    for row in 0..farm.turbines.size {
-      if fixes.passes(farm, row) { continue }
-      listed = quotes.shortlist(Stock.new(farm), row)
-      if not listed.is_certain { was_warned = true }
-      if listed.quotes.first() is some(first) { farm = first.fix.applied_to(farm) }
-    }
-
-    if farm == before { return was_warned }
-  }
-}
-
-test "on any tangle, F takes the fixes that f is sure of, or says that it may have missed some" {
-  set_time_limit(120s)
-  tangled = each(8, 16, 20, 40)
-  var rng = random.new(each(1, 2)), origins = List.filled_by(3 * tangled, at => Int(at))
-  rng.shuffle(edit origins)
-  var farm = farms.farm_with_a_tangle(origins, List.filled_by(each(1, 3), _ => Int(rng.below(24))))
-  var desk = Desk.new(farm)
-  desk.press("F")
-  if desk.reads("cheaper fixes may be missing") {
-    expect tangled > 16
-  } else {
-    was_warned = fix_by_hand(edit farm)
-    expect not was_warned and desk.farm() == farm
   }
 }

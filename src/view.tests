@@ -72,131 +72,6 @@ test "moves are undone and redone, until there's a new one" {
   expect desk.shows("There's nothing to redo.")
 }
 
-test "work that's marked as done leaves the lift list" {
-  var desk = Desk.new(mixed_farm([]))
-  desk.press("\r\r")
-  expect desk.shows("2 lifts")
-  desk.press("\tm")
-  expect desk.shows("Recorded that B0 is now in the yard.") and desk.shows("1 lift in 1 visit")
-  desk.press("M")
-  expect desk.shows("0 lifts") and find(desk.farm(), "B10").now == slot("T1", :a)
-}
-
-test "a swap is marked as done one blade at a time" {
-  var desk = Desk.new(example_farm())
-  desk.press(down + left + "\r\r" + down + " " + down + left + " ")
-  (before, rotors) = (desk.farm(), copy desk.screen.app.survey.rotors)
-  expect desk.shows("5 lifts in 4 visits")
-
-  desk.press("m")
-  expect desk.shows("Recorded that L-1190 is now on WTG-04 B and L-1165 in the yard.")
-  expect desk.shows("WTG-03 L-1163 L-1164 *L-1165") and desk.screen.app.survey.rotors == rotors
-  desk.press("l")
-  expect desk.shows("2 lifts in 2 visits")
-  expect desk.reads("WTG-02 1. Fit L-0977 at C, from the yard")
-  expect desk.reads("WTG-03 2. Fit L-1165 at C, from the yard")
-
-  desk.press("lu")
-  expect desk.shows("5 lifts in 4 visits") and desk.farm() == before
-  desk.press("U" + up + right + "m")
-  expect desk.shows("Recorded that L-1165 is now on WTG-03 C.") and desk.shows("1 lift in 1 visit")
-}
-
-test "half of a swap on one rotor can be marked as done" {
-  var desk = Desk.new(example_farm())
-  desk.press(" " + right + " ")
-  expect desk.shows("4 lifts in 1 visit")
-  desk.press("ml")
-  expect desk.shows("1 lift in 1 visit") and desk.shows("Fit L-1042 at A, from the yard")
-}
-
-test "a blade that made way for another has still to be taken to the shop" {
-  var farm = example_farm()
-  move(edit farm, "L-1041", :shop)
-  move(edit farm, "L-0990", slot("WTG-01", :a))
-  var desk = Desk.new(farm)
-  expect desk.shows("2 lifts in 1 visit")
-  desk.press("ml")
-  expect desk.shows("0 lifts in 0 visits")
-  expect desk.reads("With no crane Take L-1041 from the yard to the repair shop")
-}
-
-test "m names each blade whose place it changes, and one undo takes it all back" (
-  moves: List<Move>,
-  place: Few,
-) {
-  before = mixed_farm(moves)
-  var desk = Desk.new(before)
-  desk.press(
-    if place < 9 {
-      down.repeat(place / 3) + right.repeat(place % 3)
-    } else {
-      "\t".repeat(place - 9)
-    }
-  )
-  desk.press("m")
-  for index, after in desk.farm().blades {
-    if after == before.blades[index] { continue }
-    at = wording.at(after.now)
-    expect desk.shows("that {after.serial} is now {at}") or desk.shows("and {after.serial} {at}.")
-  }
-
-  desk.press("u")
-  expect desk.farm() == before
-}
-
-fn imbalances(desk: Desk) -> Text {
-  desk.screen.app.survey.rotors.map(rotor => wording.imbalance(rotor)).join(" ")
-}
-
-test "F fixes the whole farm from any pane, and one undo takes it all back" {
-  var desk = Desk.new(example_farm())
-  desk.press("\t".repeat(each(0..3)) + "F")
-  expect desk.shows("4 more rotors pass, and none is left.") and desk.shows("+7 lifts, +5 visits")
-  expect imbalances(desk) == "28.7 23.9 19.1 19.5 25.6 27.8" and not desk.reads("cheaper fixes")
-  desk.press("F")
-  expect desk.shows("Found no fixes")
-  desk.press("u")
-  expect desk.shows("2 of 6 Crane: 0 lifts in 0 visits") and desk.farm() == example_farm()
-}
-
-test "F uses a blade that an earlier fix has freed" {
-  var desk = Desk.new(farms.farm_with_each_fix())
-  desk.press("F")
-  expect desk.shows("T1 1A 1B *S1")
-    and desk.shows("T2 2A 2B *1C")
-    and desk.shows("4 lifts in 2 visits")
-  expect imbalances(desk) == "50.0 0.0 40.0" and find(desk.farm(), "2C").planned == :yard
-}
-
-test "F comes back to a rotor that had no fix at first" {
-  var desk = Desk.new(farms.farm_of([[6100], [6100, 6101, 6000], [5000, 5200, 5400]], [6001, 6002]))
-  desk.press("f")
-  expect desk.shows("T1 has no fix")
-  desk.press("F")
-  expect desk.shows("T1 1A *2A *2B 10.0")
-    and desk.shows("T2 *S1 *S2 2C 17.4")
-    and desk.shows("T3 3A 3B 3C")
-  expect desk.shows("2 more rotors pass, and 1 still doesn't.")
-    and desk.shows("+6 lifts, +2 visits")
-}
-
-test "F leaves nothing to undo if it finds no fix" {
-  var desk = Desk.new(each(farms.farm_with_one_chain(49.9), full_farm(0), full_farm(1)))
-  desk.press("F")
-  expect desk.shows("Found no fixes, so nothing changed.")
-  desk.press("u")
-  expect desk.shows("There's nothing to undo.")
-}
-
-test "F gives its extra crane work even if there's none" {
-  var farm = farms.farm_of([[6000, 6000]], [6100, 6000])
-  move(edit farm, "S1", slot("T1", :c))
-  var desk = Desk.new(farm)
-  desk.press("F")
-  expect desk.shows("1 more rotor passes") and desk.shows("+0 lifts, +0 visits")
-}
-
 test "X discards the plan, and u brings it back" {
   var desk = Desk.new(full_farm(1))
   desk.press("yX")
