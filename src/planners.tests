@@ -1,28 +1,18 @@
 // These tests run whole programs on a simulated machine, to kill them and to run two at once.
 import io
-import json
-import tasks
-import extra/tui
-import server/scenarios {
-  HostProcess, main_host, read_file, remove_file, run_command, start_command, write_file,
+import server/scenarios { main_host, read_file, remove_file, run_command, write_file }
+import ./board { Place }
+import ./farms { example_file }
+import ./machine {
+  Exit, crane_work_in, file_with_move, fill_disk, free_disk, leave, on_machine, pause, press_slowly,
+  saved_places, screen_of, small_file, start, start_and_lose_a_save, start_behind_a_colleague,
 }
-import ./board { Board, Place }
-import ./farms { example_file, full_farm }
-import ./main
 import ./storage
 
-fn start() -> HostProcess { start_command("farm.json", has_terminal: true) }
-
-fn pause() { _ = tasks.sleep(1s) }
-
-fn saved_places() -> List<Place> {
-  text = read_file("farm.json") else panic("the board's file is missing")
-  json.decode<Board>(text).blades.map(blade => copy blade.planned)
-}
+type Mishap = replaced | deleted | locked
 
 test "a move is saved even if the program is then killed" with scenarios {
-  scenarios.run(main.main, autostart: false, () => {
-    write_file("farm.json", storage.encode(full_farm(1)))
+  on_machine(small_file(), () => {
     planner = start()
     planner.type_text("y")
     pause()
@@ -32,15 +22,14 @@ test "a move is saved even if the program is then killed" with scenarios {
 }
 
 test "a save that failed is made once the disk has room, with no key pressed" with scenarios {
-  scenarios.run(main.main, autostart: false, () => {
-    write_file("farm.json", storage.encode(full_farm(1)))
-    main_host().edit_disk((edit disk) => disk.free_bytes = 0)
+  on_machine(small_file(), () => {
+    fill_disk()
     planner = start()
     planner.type_text("y")
     pause()
     expect planner.terminal_output().contains("NOT SAVED") and saved_places()[0] != :yard
 
-    main_host().edit_disk((edit disk) => disk.free_bytes = 1_000_000)
+    free_disk()
     pause()
     planner.signal(:kill)
     expect saved_places()[0] == :yard
@@ -48,13 +37,8 @@ test "a save that failed is made once the disk has room, with no key pressed" wi
 }
 
 test "a kill, a power cut or a failing disk leaves the old board or the new one" with scenarios {
-  scenarios.run(main.main, autostart: false, () => {
-    var farm = full_farm(1)
-    before = storage.encode(farm)
-    farm.move(0, :yard)
-    after = storage.encode(farm)
-    write_file("farm.json", before)
-
+  (before, after) = (small_file(), file_with_move(:yard))
+  on_machine(before, () => {
     var is_saved = false
     simulate(() => {
       planner = start()
@@ -70,8 +54,7 @@ test "a kill, a power cut or a failing disk leaves the old board or the new one"
 }
 
 test "of two planners who move a blade at once, one is saved and the other is told" with scenarios {
-  scenarios.run(main.main, autostart: false, () => {
-    write_file("farm.json", storage.encode(full_farm(1)))
+  on_machine(small_file(), () => {
     (first, second) = (start(), start())
     pause()
     first.type_text("y")
@@ -87,16 +70,15 @@ test "of two planners who move a blade at once, one is saved and the other is to
 }
 
 test "a planner is told if something overwrites work that was already saved" with scenarios {
-  scenarios.run(main.main, autostart: false, () => {
-    stale = storage.encode(full_farm(1))
-    write_file("farm.json", stale)
+  stale = small_file()
+  on_machine(stale, () => {
     planner = start()
     planner.type_text("y")
     pause()
     expect saved_places()[0] == :yard
 
     write_file("farm.json", stale)
-    for _ in 0..3 { pause() }
+    pause(3s)
     expect planner.terminal_output().contains("NOT SAVED")
     planner.type_text("q")
     expect planner.wait_for_exit(5s) == 1 and read_file("farm.json") == stale
@@ -104,17 +86,9 @@ test "a planner is told if something overwrites work that was already saved" wit
   })
 }
 
-// What a terminal of this size shows now, and not all that was ever drawn on it.
-fn screen_of(planner: HostProcess, columns: Size = 80, rows: Size = 24) -> Text {
-  var terminal = tui.Pane.new(columns, rows, 0)
-  _ = terminal.push(planner.terminal_output())
-  terminal.frame(0).text()
-}
-
 test "the lift list doesn't hide that the board isn't saved" with scenarios {
-  scenarios.run(main.main, autostart: false, () => {
-    write_file("farm.json", storage.encode(full_farm(1)))
-    main_host().edit_disk((edit disk) => disk.free_bytes = 0)
+  on_machine(small_file(), () => {
+    fill_disk()
     planner = start()
     planner.type_text("yl")
     pause()
@@ -125,9 +99,8 @@ test "the lift list doesn't hide that the board isn't saved" with scenarios {
 test "NOT SAVED is in sight on every screen until a save succeeds" with scenarios {
   keys = each("", "\r", "l", "?", "t", "E", "\tb", "\te")
   (columns, rows): (Size, Size) = each((80, 24), (60, 10))
-  scenarios.run(main.main, autostart: false, () => {
-    write_file("farm.json", storage.encode(full_farm(1)))
-    main_host().edit_disk((edit disk) => disk.free_bytes = 0)
+  on_machine(small_file(), () => {
+    fill_disk()
     planner = start()
     planner.resize(columns, rows)
     planner.type_text("y" + keys)
@@ -135,27 +108,15 @@ test "NOT SAVED is in sight on every screen until a save succeeds" with scenario
     expect screen_of(planner, columns, rows).contains("NOT SAVED")
     expect screen_of(planner, columns, rows).contains("farm.json.unsaved-1")
 
-    main_host().edit_disk((edit disk) => disk.free_bytes = 1_000_000)
+    free_disk()
     pause()
     expect not screen_of(planner, columns, rows).contains("NOT SAVED")
     expect saved_places()[0] == :yard
   })
 }
 
-// Sends the example's L-1041 to the yard, lets that save, and then puts the original file back.
-fn start_and_lose_a_save() -> HostProcess {
-  write_file("farm.json", example_file)
-  planner = start()
-  planner.type_text("y")
-  pause()
-  write_file("farm.json", example_file)
-  for _ in 0..3 { pause() }
-  expect screen_of(planner).contains("NOT SAVED")
-  planner
-}
-
 test "quitting keeps an unsaved board in a second file, and doesn't print it" with scenarios {
-  scenarios.run(main.main, autostart: false, () => {
+  on_machine(example_file, () => {
     planner = start_and_lose_a_save()
     planner.type_text("q")
     expect planner.wait_for_exit(5s) == 1 and read_file("farm.json") == example_file.utf8()
@@ -170,7 +131,7 @@ test "quitting keeps an unsaved board in a second file, and doesn't print it" wi
 }
 
 test "closing the terminal keeps an unsaved board under the lowest free number" with scenarios {
-  scenarios.run(main.main, autostart: false, () => {
+  on_machine(example_file, () => {
     for number in [1, 3] { write_file("farm.json.unsaved-{number}", "earlier") }
     planner = start_and_lose_a_save()
     planner.signal(:hup)
@@ -181,9 +142,8 @@ test "closing the terminal keeps an unsaved board under the lowest free number" 
 }
 
 test "the board is printed if its whole folder has gone" with scenarios {
-  scenarios.run(main.main, autostart: false, () => {
-    write_file("site/farm.json", example_file)
-    planner = start_command("site/farm.json", has_terminal: true)
+  on_machine(example_file, path: "site/farm.json", () => {
+    planner = start("site/farm.json")
     planner.type_text("y")
     pause()
     main_host().run_function(() => io.remove_tree("site") catch e { panic("{e}") })
@@ -197,43 +157,11 @@ test "the board is printed if its whole folder has gone" with scenarios {
   })
 }
 
-type Mishap = replaced | deleted | locked
-
-table Exit      | saved_code: Int | unsaved_code: Int {
-  quit          | 0               | 1
-  control_c     | 130             | 1
-  end_of_input  | 130             | 1
-  hangup        | 129             | 129
-  interrupt     | 130             | 130
-  asked_to_stop | 143             | 143
-}
-
-fn leave(planner: HostProcess, how: Exit) -> Int? {
-  match how {
-    :quit => planner.type_text("q")
-    :control_c => planner.type_text("\x03")
-    :end_of_input => planner.close_input()
-    :hangup => planner.signal(:hup)
-    :interrupt => planner.signal(:int)
-    :asked_to_stop => planner.signal(:term)
-  }
-
-  planner.wait_for_exit(5s)
-}
-
-// The file of a farm with one turbine, after its first blade has been sent to this place.
-fn file_with_move(to: Place) -> Text {
-  var farm = full_farm(1)
-  farm.move(0, to)
-  storage.encode(farm)
-}
-
 test "however the program ends, the board is in its file or else in one copy" with scenarios {
   how = each(Exit.all)
   mishap: Mishap? = each(none, Mishap.replaced, Mishap.deleted, Mishap.locked)
   delay = each(0s, 3s)  // That's before and after the warning appears.
-  scenarios.run(main.main, autostart: false, () => {
-    write_file("farm.json", storage.encode(full_farm(1)))
+  on_machine(small_file(), () => {
     planner = start()
     planner.type_text("y")
     pause()
@@ -245,7 +173,7 @@ test "however the program ends, the board is in its file or else in one copy" wi
     }
 
     before = read_file("farm.json")
-    _ = tasks.sleep(delay)
+    pause(delay)
     code = leave(planner, how)
     expect read_file("farm.json") == before and read_file("farm.json.unsaved-2") is none
     kept = read_file("farm.json.unsaved-1")
@@ -260,14 +188,13 @@ test "however the program ends, the board is in its file or else in one copy" wi
 test "a signal that comes just after q doesn't cut the last save or the copy short" with scenarios {
   how = each(Exit.hangup, Exit.interrupt, Exit.asked_to_stop)
   is_deleted = each(false, true)
-  scenarios.run(main.main, autostart: false, () => {
-    write_file("farm.json", storage.encode(full_farm(1)))
+  on_machine(small_file(), () => {
     planner = start()
     pause()
     if is_deleted { remove_file("farm.json") }
     main_host().set_disk_fault(:slow(50ms))
     planner.type_text("yq")
-    _ = tasks.sleep(20ms)
+    pause(20ms)
     expect leave(planner, how) == how.unsaved_code
     (file, kept) = (read_file("farm.json"), read_file("farm.json.unsaved-1"))
     expect (file else kept) == file_with_move(:yard) and (kept is not none) == is_deleted
@@ -275,8 +202,7 @@ test "a signal that comes just after q doesn't cut the last save or the copy sho
 }
 
 test "two unsaved planners who leave at once each get a copy of their own" with scenarios {
-  scenarios.run(main.main, autostart: false, () => {
-    write_file("farm.json", storage.encode(full_farm(1)))
+  on_machine(small_file(), () => {
     (first, second) = (start(), start())
     pause()
     remove_file("farm.json")
@@ -291,28 +217,9 @@ test "two unsaved planners who leave at once each get a copy of their own" with 
   })
 }
 
-fn press_slowly(planner: HostProcess, keys: Str) {
-  for key in keys.chars {
-    planner.type_text("{key}")
-    pause()
-  }
-}
-
-// Two planners open the file, and the first presses this key and quits. Returns the second.
-fn start_behind_a_colleague(key: Str) -> HostProcess {
-  (first, second) = (start(), start())
-  pause()
-  press_slowly(first, key + "q")
-  expect first.wait_for_exit(5s) == 0
-  second
-}
-
-fn crane_work_in(file: Str) -> Text { run_command("{file} --lifts").stdout.lines()[0] }
-
 test "a planner who makes a colleague's saved plan too never writes over it" with scenarios {
   keys = each("Fu", "F", "Fr")
-  scenarios.run(main.main, autostart: false, () => {
-    write_file("farm.json", example_file)
+  on_machine(example_file, () => {
     planner = start_behind_a_colleague("F")
     theirs = read_file("farm.json")
     press_slowly(planner, keys)
@@ -328,8 +235,7 @@ test "a planner who makes a colleague's saved plan too never writes over it" wit
 }
 
 test "an undo doesn't bring back work that a colleague has marked as done" with scenarios {
-  scenarios.run(main.main, autostart: false, () => {
-    write_file("farm.json", example_file)
+  on_machine(example_file, () => {
     press_slowly(start(), "Fq")
     planner = start_behind_a_colleague("M")
     press_slowly(planner, "Mu")
