@@ -10,6 +10,8 @@ const path: Path = "farm.json"
 
 fn opened() -> Saved { load(path).1 }
 
+fn on_disk() -> List<u8>? { file_changes.snapshot(path).bytes }
+
 test "a missing file is an empty board, and isn't created until there's a change" {
   var saved = opened()
   saved.update(Board.new())
@@ -175,40 +177,6 @@ test "a colleague's undo isn't overwritten by a planner who had made the same ch
   expect load(path).0 == full_farm(1)
 }
 
-type Turbines = Int where 0 <= it <= 2
-type Event = save(Turbines) | overwritten(Turbines) | deleted
-type Events = List<Event> where it.size <= 12
-
-fn on_disk() -> List<u8>? { file_changes.snapshot(path).bytes }
-
-test "whatever happens to the file, a save succeeds only if it has the planner's work" (
-  events: Events,
-) {
-  var saved = opened(), own: List<u8>? = none, has_matched = false
-  for event in events {
-    match event {
-      :overwritten(count) => io.save(path, encode(full_farm(count)))
-      :deleted => io.remove(path)
-      :save(count) => {
-        (farm, before) = (full_farm(count), on_disk())
-        saved.update(farm) catch e {
-          expect e.reason is :changed and (before != own or has_matched) and on_disk() == before
-          continue
-        }
-
-        has_no_work = count == 0 and own is none and on_disk() == before
-        if has_no_work { continue }
-        expect on_disk() == encode(farm).bytes
-        if before == own { own = on_disk() } else { has_matched = true }
-      }
-    }
-  }
-}
-
-type Seat = Int where 0 <= it <= 2
-type Turn = save(Seat, Turbines) | save_with_no_room(Seat, Turbines) | reopen(Seat)
-type Turns = List<Turn> where it.size <= 16
-
 // What an onlooker knows of one planner. `own` is what they opened or last put in the file, and
 // `has_matched` is whether their work has ever been found in a colleague's save.
 data Planner {
@@ -229,7 +197,10 @@ fn Planner.expect_fair_save(edit self, farm: Board, has_room: Bool) {
   may_write = before == @own and not @has_matched
   Fs.free_bytes = if has_room { 1_000_000 } else { 0 }
   var is_safe = true
-  @saved.update(farm) catch _ { is_safe = false }
+  @saved.update(farm) catch e {
+    expect (e.reason is :changed or not has_room) and on_disk() == before
+    is_safe = false
+  }
 
   if on_disk() != before {
     expect may_write and on_disk() == encode(farm).bytes
@@ -241,6 +212,27 @@ fn Planner.expect_fair_save(edit self, farm: Board, has_room: Bool) {
   expect is_safe or not (may_write and has_room)
   if is_safe and has_work and not may_write { @has_matched = true }
 }
+
+type Turbines = Int where 0 <= it <= 2
+type Event = save(Turbines) | overwritten(Turbines) | deleted
+type Events = List<Event> where it.size <= 12
+
+test "whatever happens to the file, a save succeeds only if it has the planner's work" (
+  events: Events,
+) {
+  var planner = Planner.new()
+  for event in events {
+    match event {
+      :save(count) => planner.expect_fair_save(full_farm(count), true)
+      :overwritten(count) => io.save(path, encode(full_farm(count)))
+      :deleted => io.remove(path)
+    }
+  }
+}
+
+type Seat = Int where 0 <= it <= 2
+type Turn = save(Seat, Turbines) | save_with_no_room(Seat, Turbines) | reopen(Seat)
+type Turns = List<Turn> where it.size <= 16
 
 test "however planners take turns, none writes over another's save, or is warned for nothing" (
   turns: Turns,
