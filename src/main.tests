@@ -3,6 +3,7 @@ import sockets { FakeSignals }
 import system { FakeDisk, FakeEnv, FakeLog, FakeStdin, FakeStdout }
 import unix { FakeTerminal }
 import ./board
+import ./desk { down, left }
 import ./farms { example_file, find, full_farm }
 
 with Env = FakeEnv { vars: Map(), arguments: ["farm.json"] },
@@ -47,6 +48,21 @@ test "a q that's typed while F works waits for it, and the fixes are saved" {
   Fs.files["farm.json"] = example_file
   Stdin.after(1s, "Fq")
   expect main() == 0 and Survey.new(storage.load("farm.json").0).passing() == 6
+}
+
+test "Ctrl-C that's typed with F waits for it too, and leaves no copy" {
+  run_as_written()
+  Fs.files["farm.json"] = example_file
+  Stdin.after(1s, "F\x03")
+  expect main() == 130 and Fs.files.keys() == ["farm.json"]
+  expect run_with(["--lifts"]).1.starts_with("7 lifts in 5 visits\n")
+}
+
+test "keys that change nothing leave the file's bytes as they were" {
+  run_as_written()
+  Fs.files["farm.json"] = example_file
+  Stdin.after(1s, "mMXu{down}{left}e\tE\tDq")
+  expect main() == 0 and Fs.files["farm.json"] == example_file
 }
 
 test "Ctrl-C isn't a success, but it saves" {
@@ -151,6 +167,21 @@ test "--from starts the printed list at a turbine, and leaves the file as it was
   expect run_with(["--lifts", "--from", "wtg-01"])
     == (0, usual.replace("5 visits\n", "5 visits\nCan't start at WTG-01: it has no lifts.\n"))
   expect run_with(["--lifts"]) == (0, usual) and Fs.files == files
+}
+
+test "--from names the first blade to be fitted, of several that the turbine waits for" {
+  run_as_written()
+  var farm = farms.example_farm()
+  farms.move(edit farm, "L-1190", farms.slot("WTG-01", :a))
+  farms.move(edit farm, "L-1107", farms.slot("WTG-01", :c))
+  Fs.files["farm.json"] = storage.encode(farm).into_bytes()
+  (_, usual) = run_with(["--lifts"])
+  (heading, some(rest)) = usual.cut('\n') else panic("it has lifts")
+  expect heading == "8 lifts in 4 visits"
+  expect rest.cut_text("Fit L-1107").1?.contains("Fit L-1190") == true
+
+  reason = "Can't start at WTG-01: it can't be finished until L-1107 is off WTG-02 A."
+  expect run_with(["--lifts", "--from", "WTG-01"]) == (0, "{heading}\n{reason}\n{rest}")
 }
 
 test "--from takes a name that looks like a turbine's, as a form does" {

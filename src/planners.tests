@@ -36,6 +36,22 @@ test "a save that failed is made once the disk has room, with no key pressed" wi
   })
 }
 
+test "saving resumes if the file gets its bytes back, with no key pressed" with scenarios {
+  on_machine(example_file, () => {
+    planner = start()
+    pause()
+    write_file("farm.json", concat([example_file, " "]))
+    press_slowly(planner, "r")
+    expect screen_of(planner).contains("NOT SAVED")
+
+    write_file("farm.json", example_file)
+    pause()
+    expect not screen_of(planner).contains("NOT SAVED")
+    expect crane_work_in("farm.json") == "1 lift in 1 visit"
+    expect leave(planner, :quit) == 0 and read_file("farm.json.unsaved-1") is none
+  })
+}
+
 test "a kill, a power cut or a failing disk leaves the old board or the new one" with scenarios {
   (before, after) = (small_file(), file_with_move(:yard))
   on_machine(before, () => {

@@ -1,6 +1,6 @@
 // A blade that's now in the repair shop only goes to the yard if the planner sends it there.
 import ./board { Blade, Position }
-import ./desk { Desk, down, escape, left, right }
+import ./desk { Desk, down, escape, left, right, up }
 import ./farms { blade, example_farm, farm_of, find, move, random_farm, slot }
 
 // The cursor is at WTG-02 C, where the plan has the shop's L-1109.
@@ -32,6 +32,24 @@ test "a shop blade goes back to the shop when a spare, Space or a fix takes its 
   expect not desk.shows("L-1109 73243.8")
   desk.press(escape + "u")
   expect find(desk.farm(), "L-1109").planned == slot("WTG-02", :c)
+}
+
+test "a shop blade that was fitted by way of the yard goes back to the shop too" {
+  var desk = Desk.new(example_farm())
+  desk.press("\t\ty\t" + down + left + "\r" + down + down)
+  expect desk.highlighted().lines().last() == "L-1109" and desk.shows("L-1109 73243.8 788.4")
+  desk.press("\r" + "\r\r")
+  expect desk.shows("Moved L-0977 to WTG-02 C, and L-1109 to the repair shop.")
+  desk.press("l")
+  expect desk.shows("1 lift in 1 visit") and not desk.shows("With no crane")
+}
+
+test "a shop blade swaps as usual with one from another rotor" {
+  var desk = desk_with_a_shop_blade_tried()
+  desk.press(up + right + " " + down + left + " ")
+  expect desk.shows("Moved L-1041 to WTG-02 C, and L-1109 to WTG-01 A.")
+  desk.press("l")
+  expect desk.shows("3 lifts in 2 visits") and desk.shows("Fit L-1109 at A, from the repair shop")
 }
 
 test "a shop blade can still be sent from a rotor to the yard by hand" {

@@ -72,6 +72,19 @@ test "moves are undone and redone, until there's a new one" {
   expect desk.shows("There's nothing to redo.")
 }
 
+test "a key that has nothing to act on says so, and leaves nothing to undo" {
+  (keys, notice): (Text, Str) = each(
+    (each("m", "M", "X"), "Nothing changed."),
+    (down + left + "e", "There's no blade here."),
+    (each("\tE", "\t\tD"), "There's no turbine here. Press t to add one."),
+  )
+  var desk = Desk.new(example_farm())
+  desk.press(keys)
+  expect desk.shows(notice)
+  desk.press("u")
+  expect desk.shows("There's nothing to undo.") and desk.farm() == example_farm()
+}
+
 test "X discards the plan, and u brings it back" {
   var desk = Desk.new(full_farm(1))
   desk.press("yX")
