@@ -1,10 +1,12 @@
 #!/usr/bin/env python3
 """Shuffles every blade of a very large farm, and follows the printed lift list as a crew would."""
-import json
 import os
 import random
 import re
 import subprocess
+from pathlib import Path
+
+from boards import board_of, slot
 
 TURBINES = 1000
 SPARES = 500
@@ -16,28 +18,16 @@ places += ["the yard", "the repair shop"] * (SPARES // 2)
 now = {f"B{number}": place for number, place in enumerate(places)}
 planned = dict(zip(now, random.sample(places, len(places))))
 
-
-def as_json(place):
-    if place.startswith("the "):
-        return place.split()[-1]
-    turbine, letter = place.split()
-    return {"rotor": {"turbine": turbine, "position": letter.lower()}}
-
-
-blades = [
-    {
-        "serial": serial,
-        "blade_type": "LM37",
-        "mass": random.randint(5990, 6010),
-        "balance_point": 12.3,
-        "now": as_json(now[serial]),
-        "planned": as_json(planned[serial]),
-    }
-    for serial in now
-]
-turbines = [{"name": name, "blade_type": "LM37", "tolerance": 100} for name in names]
-with open("farm.json", "w") as file:
-    json.dump({"turbines": turbines, "blades": blades}, file)
+in_json = {place: slot(number) for number, place in enumerate(places[: 3 * TURBINES])}
+in_json.update({"the yard": "yard", "the repair shop": "shop"})
+board = board_of(
+    TURBINES,
+    [in_json[place] for place in now.values()],
+    [in_json[place] for place in planned.values()],
+    [random.randint(5990, 6010) for _ in now],
+    tolerance=100,
+)
+Path("farm.json").write_text(board)
 
 
 def lift_list(*options):

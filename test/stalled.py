@@ -4,11 +4,9 @@ import itertools
 import os
 import signal
 import time
-from pathlib import Path
 
+from boards import EXAMPLE
 from planner import STOPS, Planner
-
-EXAMPLE = (Path(__file__).parent.parent / "examples/farm.json").read_text()
 
 signal.alarm(120)
 

@@ -7,28 +7,12 @@ import random
 import signal
 import time
 
+from boards import board_of, slot
 from planner import STOPS, Planner
 
 DOWN = b"\x1b[B"
 
 signal.alarm(300)
-
-
-def slot(number):
-    return {"rotor": {"turbine": f"T{number // 3}", "position": "abc"[number % 3]}}
-
-
-def board_of(turbine_count, now, planned):
-    """A board of identical blades, with those places."""
-    blade = {"blade_type": "X", "mass": 6000, "balance_point": 12.3}
-    blades = [
-        {"serial": f"B{number}", **blade, "now": now[number], "planned": place}
-        for number, place in enumerate(planned)
-    ]
-    turbines = [
-        {"name": f"T{row}", "blade_type": "X", "tolerance": 60} for row in range(turbine_count)
-    ]
-    return json.dumps({"turbines": turbines, "blades": blades})
 
 
 def huge_yard():
