@@ -1,4 +1,4 @@
-"""Drives the built program on a real terminal, for the scripts that stop it."""
+"""Drives the built program on a real terminal, for the scripts beside this file."""
 import fcntl
 import json
 import os
@@ -15,20 +15,28 @@ PROGRAM = os.environ["PROGRAM"]
 STOPS = [signal.SIGTERM, signal.SIGHUP, signal.SIGINT]
 
 
-class Planner:
-    """The program, open on a board in a folder of its own."""
+def new_file(board):
+    """Puts a board in farm.json, in a folder of its own."""
+    file = Path(tempfile.mkdtemp(dir="."), "farm.json")
+    file.write_text(board)
+    return file
 
-    def __init__(self, board):
-        self.file = Path(tempfile.mkdtemp(dir="."), "farm.json")
-        self.file.write_text(board)
+
+class Planner:
+    """The program, open on that file. It runs in the file's folder, unless it's given another."""
+
+    def __init__(self, file, working_folder=None):
+        self.file = file
         self.theirs = None
+        folder = working_folder or file.parent
+        command = [PROGRAM, os.path.relpath(file, folder)]
         self.pid, self.terminal = pty.fork()
         if self.pid == 0:
             fcntl.ioctl(0, termios.TIOCSWINSZ, struct.pack("4H", 24, 80, 0, 0))
             for stop in STOPS:
                 signal.signal(stop, signal.SIG_DFL)
-            os.chdir(self.file.parent)
-            os.execve(PROGRAM, [PROGRAM, "farm.json"], {"TERM": "xterm"})
+            os.chdir(folder)
+            os.execve(PROGRAM, command, {"TERM": "xterm"})
         self.read_until(b"quit")
 
     def read_until(self, text):
@@ -39,6 +47,18 @@ class Planner:
 
     def press(self, keys):
         os.write(self.terminal, keys)
+
+    def press_and_wait_for_save(self, keys):
+        before = self.file.read_text()
+        self.press(keys)
+        while self.file.read_text() == before:
+            time.sleep(0.05)
+
+    def send_signal(self, number):
+        os.kill(self.pid, number)
+
+    def close_terminal(self):
+        os.close(self.terminal)
 
     def change_file_from_outside(self):
         self.theirs = self.file.read_text() + " "
@@ -72,3 +92,8 @@ class Planner:
 
     def exit_code(self):
         return os.waitstatus_to_exitcode(os.waitpid(self.pid, 0)[1])
+
+    def processor_seconds(self):
+        """Waits for it to end. A busy machine doesn't add to this time."""
+        usage = os.wait4(self.pid, 0)[2]
+        return usage.ru_utime + usage.ru_stime

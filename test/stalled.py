@@ -1,37 +1,35 @@
 #!/usr/bin/env python3
 """Stops the program while its terminal takes no output, and looks for the planner's work."""
 import itertools
-import os
 import signal
 import time
 
 from boards import EXAMPLE
-from planner import STOPS, Planner
+from planner import STOPS, Planner, new_file
 
 signal.alarm(120)
 
 
 def stop_with_output_unread():
-    planners = {stop: Planner(EXAMPLE) for stop in [signal.SIGTERM, signal.SIGHUP]}
+    planners = {stop: Planner(new_file(EXAMPLE)) for stop in [signal.SIGTERM, signal.SIGHUP]}
     for stop, planner in planners.items():
         planner.make_unsaved_move()
         for key in [b"l", b"q"] * 10:
             planner.press(key)
             time.sleep(0.1)
-        os.kill(planner.pid, stop)
+        planner.send_signal(stop)
     time.sleep(8)
     for stop, planner in planners.items():
         assert planner.has_kept_move(), stop
-        os.close(planner.terminal)
+        planner.close_terminal()
         assert planner.exit_code() == -stop and planner.has_kept_move(), stop
 
 
 def stop_a_stalled_terminal_in_every_way():
     """Whatever it's trying to write by then, the terminal can't hold up the last save."""
     last_keys = [b"", b"l", b"q", b"\x03", b"\x1a", b"l\x03", b"l\x1a"]
-    planners = {
-        case: Planner(EXAMPLE) for case in itertools.product([False, True], last_keys, STOPS)
-    }
+    cases = itertools.product([False, True], last_keys, STOPS)
+    planners = {case: Planner(new_file(EXAMPLE)) for case in cases}
     for (is_unsaved, keys, _), planner in planners.items():
         if is_unsaved:
             planner.make_unsaved_move()
@@ -39,18 +37,18 @@ def stop_a_stalled_terminal_in_every_way():
         planner.press(keys if is_unsaved else b"r" + keys)
     time.sleep(2)
     for (_, _, stop), planner in planners.items():
-        os.kill(planner.pid, stop)
+        planner.send_signal(stop)
     for case, planner in planners.items():
         assert planner.exit_code() == -case[2] and planner.has_kept_move(), case
 
 
 def stop_a_stalled_terminal_after_resuming():
-    planner = Planner(EXAMPLE)
+    planner = Planner(new_file(EXAMPLE))
     planner.make_unsaved_move()
     planner.stall_output()
     for each in [signal.SIGSTOP, signal.SIGCONT, signal.SIGTERM]:
         time.sleep(0.5)
-        os.kill(planner.pid, each)
+        planner.send_signal(each)
     assert planner.exit_code() == -signal.SIGTERM and planner.has_kept_move()
 
 

@@ -2,13 +2,12 @@
 """Stops the program during slow work, and looks for the planner's moves."""
 import itertools
 import json
-import os
 import random
 import signal
 import time
 
-from boards import board_of, slot
-from planner import STOPS, Planner
+from boards import EASILY_FIXED, board_of, failing_farm, slot
+from planner import STOPS, Planner, new_file
 
 DOWN = b"\x1b[B"
 
@@ -28,17 +27,17 @@ def shuffled_farm(turbine_count):
     return board_of(turbine_count, now, now[:1] + others)
 
 
-def stop_during(board, keys, is_unsaved, stop=None):
+def stop_during(board, keys, is_unsaved, stop=None, after_seconds=0.5):
     """Makes a move, presses those keys, and then sends the signal, or else closes the terminal."""
-    planner = Planner(board)
+    planner = Planner(new_file(board))
     if is_unsaved:
         planner.make_unsaved_move()
     planner.press(keys if is_unsaved else b"r" + keys)
-    time.sleep(0.5)
+    time.sleep(after_seconds)
     if stop:
-        os.kill(planner.pid, stop)
+        planner.send_signal(stop)
     else:
-        os.close(planner.terminal)
+        planner.close_terminal()
     case = (keys[:10], is_unsaved, stop)
     assert planner.exit_code() == -(stop or signal.SIGHUP) and planner.has_kept_move(), case
 
@@ -46,6 +45,11 @@ def stop_during(board, keys, is_unsaved, stop=None):
 def stop_during_a_slow_f():
     for is_unsaved in [True, False]:
         stop_during(huge_yard(), DOWN + b"f", is_unsaved)
+
+
+def stop_well_into_fixing_the_farm():
+    """F takes far longer than 3 seconds here."""
+    stop_during(failing_farm(1000, EASILY_FIXED, 5000), b"F", is_unsaved=False, after_seconds=3)
 
 
 def stop_during_any_slow_work():
@@ -59,11 +63,11 @@ def stop_with_keys_typed_ahead():
     board = shuffled_farm(500)
     places = lambda text: {blade["serial"]: blade["planned"] for blade in json.loads(text)["blades"]}
     for stopped_key in [b"f", b"F"]:
-        planner = Planner(board)
+        planner = Planner(new_file(board))
         planner.press(b"r" + DOWN + b"r" + stopped_key + b"\r\r")
         planner.wait_until_keys_are_read()
         time.sleep(0.05)
-        os.kill(planner.pid, signal.SIGTERM)
+        planner.send_signal(signal.SIGTERM)
         assert planner.exit_code() == -signal.SIGTERM
         before, after = places(board), places(planner.file.read_text())
         changes = [after[serial] for serial in before if after[serial] != before[serial]]
@@ -71,5 +75,6 @@ def stop_with_keys_typed_ahead():
 
 
 stop_during_a_slow_f()
+stop_well_into_fixing_the_farm()
 stop_during_any_slow_work()
 stop_with_keys_typed_ahead()
