@@ -13,6 +13,8 @@ from pathlib import Path
 
 PROGRAM = os.environ["PROGRAM"]
 STOPS = [signal.SIGTERM, signal.SIGHUP, signal.SIGINT]
+DOWN = b"\x1b[B"
+RIGHT = b"\x1b[C"
 
 
 def new_file(board):

@@ -7,9 +7,7 @@ import signal
 import time
 
 from boards import EASILY_FIXED, board_of, failing_farm, slot
-from planner import STOPS, Planner, new_file
-
-DOWN = b"\x1b[B"
+from planner import DOWN, STOPS, Planner, new_file
 
 signal.alarm(300)
 
