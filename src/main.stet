@@ -13,6 +13,7 @@ import extra/term_ui as ui
 import ./app { App }
 import ./board { Board }
 import ./display { Backlog }
+import ./last_save { Fate }
 import ./report
 import ./storage { Saved }
 import ./styles
@@ -135,7 +136,7 @@ fn run_and_save(
   path: Path,
   edit fate: Fate,
 ) -> ui.Ending {
-  claim before display.finish() { save_at_end called }
+  claim before display.finish() { last_save.save_or_copy called }
 
   options = ui.Options { theme: view.theme, uses_mouse: false }
   with Backlog = display.Unsent {} {
@@ -146,7 +147,8 @@ fn run_and_save(
       })
     }
 
-    fate = as_cleanup(() => save_at_end(edit state.saved, path, state.screen.app.survey.farm))
+    fate =
+      as_cleanup(() => last_save.save_or_copy(edit state.saved, path, state.screen.app.survey.farm))
     display.finish()
     ending
   }
@@ -166,44 +168,6 @@ fn run_on_screen(edit state: State, path: Path, edit fate: Fate) -> ui.Ending {
 table exit_code(ending: ui.Ending) -> u8 {
   :quit        => 0
   :interrupted => 130  // as a shell reports Ctrl-C
-}
-
-// What became of the board at the end. `problem` says why it isn't in its own file.
-type Fate =
-  | saved
-  | copied(to: Path, problem: io.Error)
-  | stranded(problem: io.Error, copy_problem: io.Error)
-
-fn save_at_end(edit saved: Saved, path: Path, farm: Board) -> Fate {
-  // **Never lost.** The board is saved, or else copied, or else left for `announce` to print.
-  claim (result is :saved) == (Saved.update(_, farm) returned _)
-  claim (storage.keep_copy called) == (result is not :saved)
-  claim (result is :copied(_, _)) == (storage.keep_copy(path, farm) returned _)
-
-  saved.update(farm) catch problem {
-    kept = storage.keep_copy(path, farm) catch e { return :stranded(problem, e) }
-    return :copied(kept, problem)
-  }
-
-  :saved
-}
-
-// Says where the board is, if it isn't in its own file.
-fn announce(fate: Fate, farm: Board) {
-  claim (Console.print called) == (fate is :stranded(_, _))
-  claim before Console.print(printed) { printed == storage.encode(farm) }
-
-  match fate {
-    :saved => {}
-    :copied(kept, problem) => {
-      Log.line("blades: can't save the board, so it's kept in {kept.display()}: {problem}")
-    }
-    :stranded(problem, copy_problem) => {
-      Console.print(storage.encode(farm))
-      Log.line("blades: can't keep a copy of the board: {copy_problem}")
-      Log.line("blades: can't save the board, so it's printed above: {problem}")
-    }
-  }
 }
 
 // Reads a name as a form does, and returns none unless it's a turbine's.
@@ -227,9 +191,9 @@ fn print_lifts(take farm: Board, from: Text?) -> u8 {
 
 fn main() -> u8 {
   // **Printed as a last resort.** What's announced is what became of the board.
-  claim after save_at_end(_, _, _) returned _ { announce called }
-  claim before announce(told, _) {
-    every save_at_end returned found { identical(told, found) }
+  claim after last_save.save_or_copy(_, _, _) returned _ { last_save.announce called }
+  claim before last_save.announce(told) {
+    every last_save.save_or_copy returned found { identical(told, found) }
   }
 
   options = cli.read<Options>("blades") catch e { return cli.report(e) }
@@ -257,7 +221,7 @@ fn main() -> u8 {
 
   // A signal that comes now waits for a board that's being printed.
   (_, received) = sockets.until_signal([:int, :term, :hup, :quit], time_to_stop, () => {
-    announce(fate, state.screen.app.survey.farm)
+    last_save.announce(fate)
   })
 
   if received is some(signal) { Signals.exit_with_signal(signal) }
