@@ -9,15 +9,15 @@ pub type Fate =
   | copied(to: Path, problem: io.Error)
   | stranded(unsaved: Board, problem: io.Error, copy_problem: io.Error)
 
-pub fn save_or_copy(edit saved: Saved, path: Path, farm: Board) -> Fate {
+pub fn save_or_copy(edit saved: Saved, farm: Board) -> Fate {
   // **Never lost.** The board is saved, or else copied, or else left for `announce` to print.
   claim (result is :saved) == (Saved.update(_, farm) returned _)
-  claim (storage.keep_copy called) == (result is not :saved)
-  claim (result is :copied(_, _)) == (storage.keep_copy(path, farm) returned _)
+  claim (Saved.keep_copy called) == (result is not :saved)
+  claim (result is :copied(_, _)) == (Saved.keep_copy(_, farm) returned _)
   claim if result is :stranded(unsaved, _, _) { unsaved == farm }
 
   saved.update(farm) catch problem {
-    kept = storage.keep_copy(path, farm) catch e { return :stranded(farm, problem, e) }
+    kept = saved.keep_copy(farm) catch e { return :stranded(farm, problem, e) }
     return :copied(kept, problem)
   }
 

@@ -13,7 +13,7 @@ type Standing =
 
 // `own` is what the file held when this program opened it or last wrote it.
 pub type Saved {
-  pub readonly path: Path,
+  path: Path,
   own: Snapshot,
   standing: Standing = :settled,
   // The board that was last found to need no saving.
@@ -133,17 +133,17 @@ fn Saved.write(edit self, bytes: [u8]) {
   (@own, @standing) = (Snapshot { bytes }, :settled)
 }
 
-pub fn copy_path(path: Path, number: Int) -> Path { "{path}.unsaved-{number}" }
+pub fn Saved.copy_path(self, number: Int) -> Path { "{@path}.unsaved-{number}" }
 
 // Keeps a board that couldn't be saved beside its file, under the lowest number that's free.
-pub fn keep_copy(path: Path, farm: Board) -> Path {
+pub fn Saved.keep_copy(self, farm: Board) -> Path {
   // **A true copy.** It writes only this board, and only succeeds with the name that it wrote to.
   claim before io.save_new(_, written, _) { written == encode(farm).bytes }
   claim if succeeds { last io.save_new(to, _, _) returned _ and to == result }
 
   // **The lowest number.** It tries each in turn, and only goes on if that name is taken.
   claim before io.save_new(to, _, _) {
-    to == copy_path(path, io.save_new.calls.size + 1)
+    to == @copy_path(io.save_new.calls.size + 1)
       and not io.save_new returned _
       and every io.save_new failed e { e.reason is :exists }
   }
@@ -152,7 +152,7 @@ pub fn keep_copy(path: Path, farm: Board) -> Path {
   var number = 0
   loop {
     number += 1
-    to = copy_path(path, number)
+    to = @copy_path(number)
     io.save_new(to, bytes) catch io.Error { reason: :exists, .. } { continue }
     return to
   }

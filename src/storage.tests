@@ -265,6 +265,7 @@ test "a copy takes the lowest free number, opens as a board and changes no other
   moves: List<Move>,
   is_taken: [Bool; 4],
 ) {
+  saved = opened()
   io.save(path, "a colleague's")
   for index, taken in is_taken {
     if taken {
@@ -275,19 +276,20 @@ test "a copy takes the lowest free number, opens as a board and changes no other
   var expected = copy Fs.files
   lowest = (is_taken.find(false) else 4) + 1
   expected["farm.json.unsaved-{lowest}"] = encode(mixed_farm(moves)).into_bytes()
-  kept = keep_copy(path, mixed_farm(moves))
+  kept = saved.keep_copy(mixed_farm(moves))
   expect Fs.files == expected and load(kept).0 == mixed_farm(moves)
 }
 
 test "on a failing disk, a copy is whole or missing, and an earlier one is left alone" {
-  earlier = keep_copy(path, full_farm(1))
+  saved = opened()
+  earlier = saved.keep_copy(full_farm(1))
   var is_kept = false
   simulate(() => {
-    _ = keep_copy(path, full_farm(2)) catch _ { return }
+    _ = saved.keep_copy(full_farm(2)) catch _ { return }
     is_kept = true
   })
 
   expect load(earlier).0 == full_farm(1)
-  (farm, saved) = load("farm.json.unsaved-2")
-  expect farm == full_farm(2) or not (is_kept or saved.has_file())
+  (farm, second) = load("farm.json.unsaved-2")
+  expect farm == full_farm(2) or not (is_kept or second.has_file())
 }
