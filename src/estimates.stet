@@ -5,6 +5,7 @@
 import ./board { Board, Position }
 import ./fixes { Fix }
 import ./route { ReturnCounter, Transfer }
+import ./traffic { Traffic }
 import ./units { Name }
 
 pub data Extra { visits: Int = 0, lifts: Int = 0 }
@@ -23,18 +24,13 @@ pub type Estimator {
 }
 
 pub fn Estimator.new(farm: Board, effort: Int) -> Estimator {
-  var rows = Map<Name, Int>(), transfers = List<Transfer>()
-  for row, turbine in farm.turbines { rows[turbine.name] = row }
-
+  Traffic { rows, transfers } = Traffic.new(farm)
   var hanging = List.filled(rows.size, 0), lifts = List.filled(rows.size, 0)
   for blade in farm.blades {
     if blade.now is :rotor(from) { hanging[rows[from.turbine]] += 1 }
     if blade.now == blade.planned { continue }
     if blade.now is :rotor(from) { lifts[rows[from.turbine]] += 1 }
     if blade.planned is :rotor(to) { lifts[rows[to.turbine]] += 1 }
-    if blade.now is :rotor(from) and blade.planned is :rotor(to) and from.turbine != to.turbine {
-      transfers.push((rows[from.turbine], rows[to.turbine]))
-    }
   }
 
   var counter = ReturnCounter.new(rows.size, effort)

@@ -3,6 +3,7 @@ part proofs/lifts
 
 import ./board { Blade, Board, Place, Slot }
 import ./route { Stops }
+import ./traffic { Traffic }
 import ./units { Name }
 
 pub type Action = remove | fit
@@ -143,16 +144,9 @@ fn needed_lifts(blades: [Blade]) -> List<Lift> {
 type Timetable { stops: Map<Name, Stops>, is_shortest: Bool }
 
 fn Timetable.new(farm: Board) -> Timetable {
-  var numbers = Map<Name, Int>(), transfers = List<route.Transfer>()
-  for number, turbine in farm.turbines { numbers[turbine.name] = number }
-  for blade in farm.blades {
-    if blade.now is :rotor(from) and blade.planned is :rotor(to) and from.turbine != to.turbine {
-      transfers.push((numbers[from.turbine], numbers[to.turbine]))
-    }
-  }
-
-  found = route.find(farm.turbines.size, transfers)
-  stops = Map.of_pairs(numbers.map((name, number) => (copy name, found.stops[number])))
+  traffic = Traffic.new(farm)
+  found = route.find(farm.turbines.size, traffic.transfers)
+  stops = Map.of_pairs(traffic.rows.map((name, row) => (copy name, found.stops[row])))
   Timetable { stops, is_shortest: found.is_shortest }
 }
 
