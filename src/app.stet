@@ -233,7 +233,7 @@ fn App.adopt_fixes(edit self, fixed: FixedFarm) {
   before = copy @survey
   if fixed.farm == before.farm { return @warn("Found no fixes, so nothing changed.") }
   @change_or_warn("", (edit farm) => farm = fixed.farm)
-  caveat = if fixed.is_certain { "" } else { "\n{wording.tangled}" }
+  caveat = if fixed.may_miss_cheaper { "\n{wording.tangled}" } else { "" }
   @notice = Notice {
     text: wording.farm_fixed(before.value, @survey.value) + caveat,
     effect: wording.extra_work(before.work, @survey.work),

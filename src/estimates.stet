@@ -10,8 +10,8 @@ import ./units { Name }
 
 pub data Extra { visits: Int = 0, lifts: Int = 0 }
 
-// `hanging` and `lifts` count each turbine's present blades and planned lifts. `is_exact` is false
-// once any visits have had to be guessed.
+// `hanging` and `lifts` count each turbine's present blades and planned lifts. `has_guessed` is
+// true once the visits of any fix couldn't be counted.
 pub type Estimator {
   farm: read Board,
   rows: Map<Name, Int>,
@@ -20,7 +20,7 @@ pub type Estimator {
   transfers: List<Transfer>,
   counter: ReturnCounter,
   returns: Int?,
-  pub readonly is_exact: Bool = true,
+  pub readonly has_guessed: Bool = false,
 }
 
 pub fn Estimator.new(farm: Board, effort: Int) -> Estimator {
@@ -66,6 +66,6 @@ fn Estimator.extra_returns(edit self, transfers: [Transfer]) -> Int {
   if @returns is some(before) and @counter.count(transfers) is some(after) { return after - before }
 
   // Two more transfers are usually a swap, which needs a return, and two fewer take one back.
-  @is_exact = false
+  @has_guessed = true
   (transfers.size - @transfers.size) / 2
 }

@@ -15,12 +15,12 @@ test "each fix's estimate is the change in the lift list" (seed: u64) {
   farm = random_farm(seed)
   var estimator = Estimator.new(farm, Int.max_value())
   for row in 0..farm.turbines.size { expect_true_estimates(farm, row, edit estimator) }
-  expect estimator.is_exact
+  expect not estimator.has_guessed
 }
 
 test "a guess says that it's one, and is right for rotors that had no work planned" {
   farm = farm_with_each_fix()
   var estimator = Estimator.new(farm, 0)
   expect_true_estimates(farm, 0, edit estimator)
-  expect not estimator.is_exact
+  expect estimator.has_guessed
 }

@@ -78,7 +78,7 @@ fn fix_by_hand(edit farm: Board) -> Bool {
     for row in 0..farm.turbines.size {
       if fixes.passes(farm, row) { continue }
       listed = quotes.shortlist(Stock.new(farm), row)
-      if not listed.is_certain { was_warned = true }
+      if listed.may_miss_cheaper { was_warned = true }
       if listed.quotes.first() is some(first) { farm = first.fix.applied_to(farm) }
     }
 

@@ -71,7 +71,7 @@ pub fn FixList.show(edit self, edit state: App) -> Bool {
     chosen = copy @listed.quotes[@selected].fix
     ui.separator()
     moves(chosen.moved_blades(state.survey.farm))
-    caveat = if @listed.is_certain { "" } else { "   {wording.tangled}" }
+    caveat = if @listed.may_miss_cheaper { "   {wording.tangled}" } else { "" }
     ui.label("Enter apply   Esc cancel{caveat}", style: styles.muted)
     if ui.is_pressed(:escape) { is_closed = true }
     if ui.is_pressed(:enter) {

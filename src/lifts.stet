@@ -121,7 +121,7 @@ pub fn plan(farm: Board) -> LiftList {
   timetable = Timetable.new(farm)
   lifts = needed_lifts(farm.blades).sorted_by(lift => timetable.turn(lift, farm.blades[lift.blade]))
   proof can_be_followed(lifts, farm.blades)
-  LiftList { lifts, is_fewest: timetable.is_shortest }
+  LiftList { lifts, is_fewest: timetable.is_fewest }
 }
 
 fn needed_lifts(blades: [Blade]) -> List<Lift> {
@@ -141,13 +141,13 @@ fn needed_lifts(blades: [Blade]) -> List<Lift> {
 }
 
 // The crane's route, by turbine name.
-type Timetable { stops: Map<Name, Stops>, is_shortest: Bool }
+type Timetable { stops: Map<Name, Stops>, is_fewest: Bool }
 
 fn Timetable.new(farm: Board) -> Timetable {
   traffic = Traffic.new(farm)
   found = route.find(farm.turbines.size, traffic.transfers)
   stops = Map.of_pairs(traffic.rows.map((name, row) => (copy name, found.stops[row])))
-  Timetable { stops, is_shortest: found.is_shortest }
+  Timetable { stops, is_fewest: found.is_fewest }
 }
 
 // A lift's place in the order of work. At each stop, removals come first. A fitting also waits for

@@ -22,8 +22,8 @@ const second_tries_per_farm = 7
 // `work` is that of the whole plan, once it has the fix.
 pub data Quote { fix: Fix, work: CraneWork }
 
-// `is_certain` is false if a fix that's left out might need fewer visits.
-pub data Shortlist { quotes: List<Quote>, is_certain: Bool }
+// `may_miss_cheaper` is true if a fix that's left out might need fewer visits.
+pub data Shortlist { quotes: List<Quote>, may_miss_cheaper: Bool }
 
 spec fn is_better(one: Quote, other: Quote) -> Bool {
   if one.work.visits != other.work.visits { return one.work.visits < other.work.visits }
@@ -54,23 +54,24 @@ pub fn shortlist(stock: Stock, row: Size, count: Size = listed_count) -> Shortli
 
   farm = stock.farm
   found = fixes.find(stock, row)
-  if found.is_empty() { return Shortlist { quotes: [], is_certain: true } }
-  (order, is_exact) = rank(farm, found, count * effort_per_quote)
+  if found.is_empty() { return Shortlist { quotes: [], may_miss_cheaper: false } }
+  (order, has_guessed) = rank(farm, found, count * effort_per_quote)
 
   // The ranking may have guessed, so the true figures decide the order of those that it chose.
   chosen = order.first_items(count).sorted()
   quotes = chosen
     .map(index => quote(farm, found[index]))
     .sorted_by(each => (each.work.visits, each.work.lifts, each.fix.higher_imbalance()))
-  is_certain = quotes.size == found.size or (is_exact and quotes.all(each => each.work.is_fewest))
-  Shortlist { quotes, is_certain }
+  may_miss_cheaper =
+    quotes.size != found.size and (has_guessed or quotes.any(each => not each.work.is_fewest))
+  Shortlist { quotes, may_miss_cheaper }
 }
 
 fn quote(farm: Board, fix: Fix) -> Quote {
   Quote { fix, work: lifts.plan(fix.applied_to(farm)).work() }
 }
 
-// Returns the indexes of the fixes, best first, and whether it could count the visits of each.
+// Returns the indexes of the fixes, best first, and whether the visits of any were guessed.
 fn rank(farm: Board, found: [Fix], effort: Int) -> (List<Size>, Bool) {
   claim result.0.size == found.size and every index in result.0 { index < found.size }
 
@@ -81,15 +82,15 @@ fn rank(farm: Board, found: [Fix], effort: Int) -> (List<Size>, Bool) {
     .sorted_by(
       index => (extras[index].visits, extras[index].lifts, found[index].higher_imbalance())
     )
-  (order, estimator.is_exact)
+  (order, estimator.has_guessed)
 }
 
 spec fn has_no_fix_left(farm: Board) -> Bool {
   every row, _ in farm.turbines { is_passing(farm, row) or not has_fix(farm, row) }
 }
 
-// `is_certain` is false if any of the fixes may not have been its rotor's cheapest.
-pub data FixedFarm { farm: Board, is_certain: Bool }
+// `may_miss_cheaper` is true if any of the fixes may not have been its rotor's cheapest.
+pub data FixedFarm { farm: Board, may_miss_cheaper: Bool }
 
 // Goes down the board and applies each rotor's first fix, until a round changes nothing.
 pub fn fix_farm(farm: Board) -> FixedFarm {
@@ -106,13 +107,17 @@ pub fn fix_farm(farm: Board) -> FixedFarm {
 
     has_changed = fix_each_rotor(edit stock, edit chooser)
     if not has_changed {
-      return FixedFarm { farm: stock.farm, is_certain: chooser.is_certain }
+      return FixedFarm { farm: stock.farm, may_miss_cheaper: chooser.may_miss_cheaper }
     }
   }
 }
 
 // Chooses fixes for a whole farm in a limited time. `share` is how many quotes each rotor gets.
-type Chooser { share: Size, second_tries: Int = second_tries_per_farm, is_certain: Bool = true }
+type Chooser {
+  share: Size,
+  second_tries: Int = second_tries_per_farm,
+  may_miss_cheaper: Bool = false,
+}
 
 fn Chooser.first_fix(edit self, stock: Stock, row: Size) -> Fix? {
   claim if result is some(fix) {
@@ -122,14 +127,14 @@ fn Chooser.first_fix(edit self, stock: Stock, row: Size) -> Fix? {
   }
 
   var listed = shortlist(stock, row, @share)
-  if not listed.is_certain and @share < listed_count and @second_tries > 0 {
+  if listed.may_miss_cheaper and @share < listed_count and @second_tries > 0 {
     listed = shortlist(stock, row)
 
     // If even that leaves a doubt, the plan is too tangled for more tries to be worth their time.
-    @second_tries = if listed.is_certain { @second_tries - 1 } else { 0 }
+    @second_tries = if listed.may_miss_cheaper { 0 } else { @second_tries - 1 }
   }
 
-  if not listed.is_certain { @is_certain = false }
+  if listed.may_miss_cheaper { @may_miss_cheaper = true }
   listed.quotes.first()?.fix
 }
 

@@ -7,14 +7,15 @@ test "the list has the best ten of the fixes that trying every move finds" (seed
     if fixes.passes(farm, row) { continue }
     listed = shortlist(Stock.new(farm), row)
     expected = trials.ranked(farm, row).first_items(10).map(trial => copy trial.after)
-    expect listed.quotes.map(each => each.fix.applied_to(farm)) == expected and listed.is_certain
+    expect listed.quotes.map(each => each.fix.applied_to(farm)) == expected
+      and not listed.may_miss_cheaper
   }
 }
 
 test "a very tangled plan still gets ten fixes in order, with true prices" {
   farm = tangled_farm()
   listed = shortlist(Stock.new(farm), 0)
-  expect listed.quotes.size == 10 and not listed.is_certain
+  expect listed.quotes.size == 10 and listed.may_miss_cheaper
   expect listed.quotes.map(each => (each.work.visits, each.work.lifts)).is_sorted()
   for each in listed.quotes {
     expect each.work == lifts.plan(each.fix.applied_to(farm)).work()
@@ -32,11 +33,11 @@ test "fixing the farm is taking each rotor's first fix, round after round" (seed
     }
   }
 
-  expect fix_farm(farm) == FixedFarm { farm: expected, is_certain: true }
+  expect fix_farm(farm) == FixedFarm { farm: expected, may_miss_cheaper: false }
 }
 
 test "a very tangled plan is fixed too" {
   farm = tangled_farm()
   expected = shortlist(Stock.new(farm), 0).quotes[0].fix.applied_to(farm)
-  expect fix_farm(farm) == FixedFarm { farm: expected, is_certain: false }
+  expect fix_farm(farm) == FixedFarm { farm: expected, may_miss_cheaper: true }
 }

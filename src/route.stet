@@ -12,22 +12,23 @@ pub type Transfer = (Int, Int)
 // When the crane removes a turbine's blades and when it fits them, as positions in the route.
 pub data Stops { remove: Size, fit: Size }
 
-// `stops` has an item for each turbine. `is_shortest` is false if the search was cut short.
-pub data Route { stops: List<Stops>, is_shortest: Bool }
+// `stops` has an item for each turbine. `is_fewest` is false if the search was cut short, so that
+// another route might need fewer visits.
+pub data Route { stops: List<Stops>, is_fewest: Bool }
 
 // The exact search takes exponential time, and runs after every move. So once it has looked at this
 // many transfers in one tangle, it keeps to its first guesses.
 const usual_effort = 300_000
 
-type Search { effort_left: Int, is_exact: Bool = true }
+type Search { effort_left: Int, is_fewest: Bool = true }
 
 pub fn find(turbine_count: Size, transfers: [Transfer], effort: Int = usual_effort) -> Route {
   between = transfers.filter(((from, to)) => from != to)
-  var visited_twice = Set<Int>(), is_shortest = true
+  var visited_twice = Set<Int>(), is_fewest = true
   for tangle in tangles(Set.of(between).keys()) {
     var search = Search { effort_left: effort }
     visited_twice.extend(search.break_cycles(tangle))
-    if not search.is_exact { is_shortest = false }
+    if not search.is_fewest { is_fewest = false }
   }
 
   var tour = Tour {
@@ -44,7 +45,7 @@ pub fn find(turbine_count: Size, transfers: [Transfer], effort: Int = usual_effo
     Stops { remove: tour.removed_at[turbine], fit: tour.fitted_at[turbine] }
   })
 
-  Route { stops, is_shortest }
+  Route { stops, is_fewest }
 }
 
 // A route that's being laid out. `donors` lists the turbines that give each one a blade.
@@ -137,7 +138,7 @@ fn Search.break_tangle(edit self, tangle: [Transfer]) -> List<Int> {
     else panic("a tangle isn't empty")
   with_busiest = @break_at(tangle, busiest)
   if @effort_left <= 0 {
-    @is_exact = false
+    @is_fewest = false
     return with_busiest
   }
 
@@ -197,7 +198,7 @@ fn ReturnCounter.count_in_tangle(edit self, tangle: [Transfer]) -> Size? {
   if @known.get(tangle) is some(returns) { return returns }
   var search = Search { effort_left: usual_effort }
   returns = search.break_cycles(tangle).size
-  if not search.is_exact {
+  if not search.is_fewest {
     @effort_left = 0
     return none
   }

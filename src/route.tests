@@ -56,18 +56,18 @@ test "the route is workable, and as short as any" (turbine_count: SmallFarm, see
   transfers = shuffled_farm(turbine_count, seed)
   route = find(turbine_count, transfers)
   expect_workable(route, transfers)
-  expect route.is_shortest and visit_count(route) == fewest_visits(turbine_count, transfers)
+  expect route.is_fewest and visit_count(route) == fewest_visits(turbine_count, transfers)
 }
 
 test "the search finishes when twenty turbines exchange all their blades" {
-  for seed in 0..10 { expect find(20, shuffled_farm(20, u64(seed))).is_shortest }
+  for seed in 0..10 { expect find(20, shuffled_farm(20, u64(seed))).is_fewest }
 }
 
 test "a search that's cut short says so, and its route is still workable" {
   transfers = shuffled_farm(40, 1)
   route = find(40, transfers, effort: 0)
   expect_workable(route, transfers)
-  expect not route.is_shortest
+  expect not route.is_fewest
 }
 
 type MediumFarm = Int where 1 <= it <= 20
