@@ -1,10 +1,10 @@
 import ./farms { farm_with_each_fix, random_farm }
 import ./lifts
-import ./refits { Stock }
+import ./refits { IndexedBoard }
 
 fn expect_true_estimates(farm: Board, row: Size, edit estimator: Estimator) {
   before = lifts.plan(farm).work()
-  for fix in fixes.find(Stock.new(farm), row) {
+  for fix in fixes.find(IndexedBoard.new(farm), row) {
     after = lifts.plan(fix.applied_to(farm)).work()
     expect estimator.extra_work(fix)
       == Extra { visits: after.visits - before.visits, lifts: after.lifts - before.lifts }

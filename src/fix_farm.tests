@@ -5,7 +5,7 @@ import ./desk { Desk }
 import ./farms { example_farm, find, full_farm, move, slot }
 import ./fixes
 import ./quotes
-import ./refits { Stock }
+import ./refits { IndexedBoard }
 import ./wording
 
 fn imbalances(desk: Desk) -> Text {
@@ -77,7 +77,7 @@ fn fix_by_hand(edit farm: Board) -> Bool {
     before = copy farm
     for row in 0..farm.turbines.size {
       if fixes.passes(farm, row) { continue }
-      listed = quotes.shortlist(Stock.new(farm), row)
+      listed = quotes.shortlist(IndexedBoard.new(farm), row)
       if listed.may_miss_cheaper { was_warned = true }
       if listed.quotes.first() is some(first) { farm = first.fix.applied_to(farm) }
     }

@@ -7,7 +7,7 @@ import ./board { Blade, Board, Position }
 import ./cells
 import ./fixes { Fix }
 import ./quotes { Shortlist }
-import ./refits { Stock }
+import ./refits { IndexedBoard }
 import ./styles
 import ./wording
 
@@ -44,7 +44,7 @@ pub fn open(edit state: App) -> FixList? {
     return none
   }
 
-  listed = quotes.shortlist(Stock.new(state.survey.farm), row)
+  listed = quotes.shortlist(IndexedBoard.new(state.survey.farm), row)
   if listed.quotes.is_empty() {
     state.warn("{name} has no fix by spares, a swap or a chain.")
     return none

@@ -3,7 +3,7 @@ part proofs/fixes
 
 import ./balance
 import ./board { Blade, BladeSet, Board, Place, Position, Turbine }
-import ./refits { Refit, Sources, Stock, comes_from, is_sound, would_pass }
+import ./refits { Refit, Sources, IndexedBoard, comes_from, is_sound, would_pass }
 import ./units { KilogramMetres }
 
 pub table Kind | label: Str {
@@ -122,47 +122,47 @@ const spare_positions: List<List<Position>> = [
 
 // Returns one fix for each kind and choice of positions that has any, in the order that settles
 // ties.
-pub fn find(stock: Stock, row: Size) -> List<Fix> {
+pub fn find(indexed: IndexedBoard, row: Size) -> List<Fix> {
   // **Only fixes.**
-  claim every fix in result { is_true_fix(stock.farm, row, fix) }
+  claim every fix in result { is_true_fix(indexed.farm, row, fix) }
 
   // **None overlooked.** It only finds nothing if no choice of blades makes a fix.
-  claim if result.is_empty() { not has_fix(stock.farm, row) }
+  claim if result.is_empty() { not has_fix(indexed.farm, row) }
 
-  var found = with_spares(stock, row)
-  for position in Position.all { found.append(trades_at(stock, row, position)) }
+  var found = with_spares(indexed, row)
+  for position in Position.all { found.append(trades_at(indexed, row, position)) }
   found
 }
 
-fn with_spares(stock: Stock, row: Size) -> List<Fix> {
-  claim every fix in result { is_true_fix(stock.farm, row, fix) }
+fn with_spares(indexed: IndexedBoard, row: Size) -> List<Fix> {
+  claim every fix in result { is_true_fix(indexed.farm, row, fix) }
   claim if result.is_empty() {
-    every set: BladeSet { not uses_spares(stock.farm, row, set) }
+    every set: BladeSet { not uses_spares(indexed.farm, row, set) }
   }
 
   var found = List<Fix>()
   for positions in spare_positions {
-    invariant every fix in found { is_true_fix(stock.farm, row, fix) }
+    invariant every fix in found { is_true_fix(indexed.farm, row, fix) }
 
-    here = refill(stock, row, positions, :yard) else continue
+    here = refill(indexed, row, positions, :yard) else continue
     found.push(Fix { kind: :spares, here })
   }
 
   found
 }
 
-fn trades_at(stock: Stock, row: Size, position: Position) -> List<Fix> {
-  claim every fix in result { is_true_fix(stock.farm, row, fix) }
+fn trades_at(indexed: IndexedBoard, row: Size, position: Position) -> List<Fix> {
+  claim every fix in result { is_true_fix(indexed.farm, row, fix) }
   claim if result.is_empty() {
-    has_no_trade_before(stock.farm, row, position, stock.farm.turbines.size)
+    has_no_trade_before(indexed.farm, row, position, indexed.farm.turbines.size)
   }
 
   var found = List<Fix>()
-  for other in 0..stock.farm.turbines.size {
-    invariant if found.is_empty() { has_no_trade_before(stock.farm, row, position, other) }
+  for other in 0..indexed.farm.turbines.size {
+    invariant if found.is_empty() { has_no_trade_before(indexed.farm, row, position, other) }
 
     if other == row { continue }
-    for theirs in Position.all { found.append(trades(stock, row, position, other, theirs)) }
+    for theirs in Position.all { found.append(trades(indexed, row, position, other, theirs)) }
   }
 
   found
@@ -180,31 +180,37 @@ spec fn has_no_trade_before(farm: Board, row: Size, position: Position, end: Int
 }
 
 // The swap and the chain that bring the other rotor's blade from `theirs` to this position.
-fn trades(stock: Stock, row: Size, position: Position, other: Size, theirs: Position) -> List<Fix> {
+fn trades(
+  indexed: IndexedBoard,
+  row: Size,
+  position: Position,
+  other: Size,
+  theirs: Position,
+) -> List<Fix> {
   require other != row
 
-  claim every fix in result { is_true_fix(stock.farm, row, fix) }
+  claim every fix in result { is_true_fix(indexed.farm, row, fix) }
   claim if result.is_empty() {
     every fix: Fix {
       not (fix.here.row == row
         and fix.there?.row == other
-        and is_trade(stock.farm, fix, position, theirs))
+        and is_trade(indexed.farm, fix, position, theirs))
     }
   }
 
-  turbines = stock.farm.turbines
-  here = refill(stock, row, [position], turbines[other].place(theirs)) else return []
+  turbines = indexed.farm.turbines
+  here = refill(indexed, row, [position], turbines[other].place(theirs)) else return []
   var found = List<Fix>()
-  if refill(stock, other, [theirs], turbines[row].place(position)) is some(there) {
+  if refill(indexed, other, [theirs], turbines[row].place(position)) is some(there) {
     fix = Fix { kind: :swap, here, there }
-    prove is_trade(stock.farm, fix, position, theirs)
-    prove is_true_fix(stock.farm, row, fix)
+    prove is_trade(indexed.farm, fix, position, theirs)
+    prove is_true_fix(indexed.farm, row, fix)
     found.push(fix)
   }
 
-  if refill(stock, other, [theirs], :yard) is some(there) {
+  if refill(indexed, other, [theirs], :yard) is some(there) {
     fix = Fix { kind: :chain, here, there }
-    prove is_trade(stock.farm, fix, position, theirs)
+    prove is_trade(indexed.farm, fix, position, theirs)
     found.push(fix)
   }
 
@@ -212,17 +218,17 @@ fn trades(stock: Stock, row: Size, position: Position, other: Size, theirs: Posi
 }
 
 // Fills these positions from `source`, and leaves the rotor's other blades where they are.
-fn refill(stock: Stock, row: Size, positions: [Position], source: Place) -> Refit? {
+fn refill(indexed: IndexedBoard, row: Size, positions: [Position], source: Place) -> Refit? {
   claim if result is some(best) {
     best.row == row
-      and is_sound(stock.farm, best)
-      and replaces(stock.farm, row, best.set, positions, source)
+      and is_sound(indexed.farm, best)
+      and replaces(indexed.farm, row, best.set, positions, source)
   } else {
-    every set: BladeSet { not replaces(stock.farm, row, set, positions, source) }
+    every set: BladeSet { not replaces(indexed.farm, row, set, positions, source) }
   }
 
-  turbine = stock.farm.turbines[row]
-  stock.best_refit(row, Sources {
+  turbine = indexed.farm.turbines[row]
+  indexed.best_refit(row, Sources {
     a: if positions.has(:a) { source } else { turbine.place(:a) },
     b: if positions.has(:b) { source } else { turbine.place(:b) },
     c: if positions.has(:c) { source } else { turbine.place(:c) },

@@ -3,7 +3,7 @@ import ./board { Board }
 import ./estimates { Estimator }
 import ./fixes { Fix, does_no_harm, has_fix, is_passing, is_true_fix }
 import ./lifts { CraneWork }
-import ./refits { Stock }
+import ./refits { IndexedBoard }
 import ./balance
 
 const listed_count = 10
@@ -32,17 +32,17 @@ spec fn is_better(one: Quote, other: Quote) -> Bool {
 }
 
 // Returns the rotor's best fixes, in order.
-pub fn shortlist(stock: Stock, row: Size, count: Size = listed_count) -> Shortlist {
+pub fn shortlist(indexed: IndexedBoard, row: Size, count: Size = listed_count) -> Shortlist {
   require count > 0
 
-  claim every each in result.quotes { is_true_fix(stock.farm, row, each.fix) }
+  claim every each in result.quotes { is_true_fix(indexed.farm, row, each.fix) }
 
   // **None overlooked.**
-  claim result.quotes.is_empty() == not has_fix(stock.farm, row)
+  claim result.quotes.is_empty() == not has_fix(indexed.farm, row)
 
   // **True prices.** Each is the crane work of the board that the fix gives.
   claim every each in result.quotes {
-    each.work == lifts.plan(each.fix.applied_to(stock.farm)).work()
+    each.work == lifts.plan(each.fix.applied_to(indexed.farm)).work()
   }
 
   // **In order.**
@@ -52,8 +52,8 @@ pub fn shortlist(stock: Stock, row: Size, count: Size = listed_count) -> Shortli
     }
   }
 
-  farm = stock.farm
-  found = fixes.find(stock, row)
+  farm = indexed.farm
+  found = fixes.find(indexed, row)
   if found.is_empty() { return Shortlist { quotes: [], may_miss_cheaper: false } }
   (order, has_guessed) = rank(farm, found, count * effort_per_quote)
 
@@ -101,13 +101,13 @@ pub fn fix_farm(farm: Board) -> FixedFarm {
 
   failing = farm.turbines.count(turbine => balance.judge(farm, turbine).verdict is not :passes)
   var chooser = Chooser { share: (quotes_per_farm / max(failing, 1)).clamp(1, listed_count) }
-  var stock = Stock.new(farm)
+  var indexed = IndexedBoard.new(farm)
   loop {
-    invariant does_no_harm(farm, stock.farm)
+    invariant does_no_harm(farm, indexed.farm)
 
-    has_changed = fix_each_rotor(edit stock, edit chooser)
+    has_changed = fix_each_rotor(edit indexed, edit chooser)
     if not has_changed {
-      return FixedFarm { farm: stock.farm, may_miss_cheaper: chooser.may_miss_cheaper }
+      return FixedFarm { farm: indexed.farm, may_miss_cheaper: chooser.may_miss_cheaper }
     }
   }
 }
@@ -119,16 +119,16 @@ type Chooser {
   may_miss_cheaper: Bool = false,
 }
 
-fn Chooser.first_fix(edit self, stock: Stock, row: Size) -> Fix? {
+fn Chooser.first_fix(edit self, indexed: IndexedBoard, row: Size) -> Fix? {
   claim if result is some(fix) {
-    is_true_fix(stock.farm, row, fix)
+    is_true_fix(indexed.farm, row, fix)
   } else {
-    not has_fix(stock.farm, row)
+    not has_fix(indexed.farm, row)
   }
 
-  var listed = shortlist(stock, row, @share)
+  var listed = shortlist(indexed, row, @share)
   if listed.may_miss_cheaper and @share < listed_count and @second_tries > 0 {
-    listed = shortlist(stock, row)
+    listed = shortlist(indexed, row)
 
     // If even that leaves a doubt, the plan is too tangled for more tries to be worth their time.
     @second_tries = if listed.may_miss_cheaper { 0 } else { @second_tries - 1 }
@@ -139,21 +139,21 @@ fn Chooser.first_fix(edit self, stock: Stock, row: Size) -> Fix? {
 }
 
 // Returns whether it changed anything.
-fn fix_each_rotor(edit stock: Stock, edit chooser: Chooser) -> Bool {
-  claim does_no_harm((old stock).farm, stock.farm)
-  claim result or has_no_fix_left(stock.farm)
+fn fix_each_rotor(edit indexed: IndexedBoard, edit chooser: Chooser) -> Bool {
+  claim does_no_harm((old indexed).farm, indexed.farm)
+  claim result or has_no_fix_left(indexed.farm)
 
   var has_changed = false
-  for row in 0..stock.farm.turbines.size {
-    invariant has_changed or every done, _ in stock.farm.turbines {
-      done >= row or is_passing(stock.farm, done) or not has_fix(stock.farm, done)
+  for row in 0..indexed.farm.turbines.size {
+    invariant has_changed or every done, _ in indexed.farm.turbines {
+      done >= row or is_passing(indexed.farm, done) or not has_fix(indexed.farm, done)
     }
 
-    if fixes.passes(stock.farm, row) { continue }
-    first = chooser.first_fix(stock, row) else continue
-    fixed = first.applied_to(stock.farm)
-    proof fixes.harmless_in_turn((old stock).farm, stock.farm, fixed)
-    stock = Stock.new(fixed)
+    if fixes.passes(indexed.farm, row) { continue }
+    first = chooser.first_fix(indexed, row) else continue
+    fixed = first.applied_to(indexed.farm)
+    proof fixes.harmless_in_turn((old indexed).farm, indexed.farm, fixed)
+    indexed = IndexedBoard.new(fixed)
     has_changed = true
   }
 

@@ -5,7 +5,7 @@ test "the list has the best ten of the fixes that trying every move finds" (seed
   farm = random_farm(seed)
   for row in 0..farm.turbines.size {
     if fixes.passes(farm, row) { continue }
-    listed = shortlist(Stock.new(farm), row)
+    listed = shortlist(IndexedBoard.new(farm), row)
     expected = trials.ranked(farm, row).first_items(10).map(trial => copy trial.after)
     expect listed.quotes.map(each => each.fix.applied_to(farm)) == expected
       and not listed.may_miss_cheaper
@@ -14,7 +14,7 @@ test "the list has the best ten of the fixes that trying every move finds" (seed
 
 test "a very tangled plan still gets ten fixes in order, with true prices" {
   farm = tangled_farm()
-  listed = shortlist(Stock.new(farm), 0)
+  listed = shortlist(IndexedBoard.new(farm), 0)
   expect listed.quotes.size == 10 and listed.may_miss_cheaper
   expect listed.quotes.map(each => (each.work.visits, each.work.lifts)).is_sorted()
   for each in listed.quotes {
@@ -38,6 +38,6 @@ test "fixing the farm is taking each rotor's first fix, round after round" (seed
 
 test "a very tangled plan is fixed too" {
   farm = tangled_farm()
-  expected = shortlist(Stock.new(farm), 0).quotes[0].fix.applied_to(farm)
+  expected = shortlist(IndexedBoard.new(farm), 0).quotes[0].fix.applied_to(farm)
   expect fix_farm(farm) == FixedFarm { farm: expected, may_miss_cheaper: true }
 }

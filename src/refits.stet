@@ -47,7 +47,7 @@ pub spec fn comes_from(farm: Board, set: BladeSet, sources: Sources) -> Bool {
 }
 
 // A board, with the indexes of the blades that its plan has in each place.
-pub type Stock { pub readonly farm: Board, by_place: Map<Place, List<Size>> }
+pub type IndexedBoard { pub readonly farm: Board, by_place: Map<Place, List<Size>> }
   claim every place, listed in @by_place {
     every index in listed {
       index < @farm.blades.size and @farm.blades[index].planned == place
@@ -57,18 +57,18 @@ pub type Stock { pub readonly farm: Board, by_place: Map<Place, List<Size>> }
     @by_place.get(blade.planned) is some(listed) and listed.has(index)
   }
 
-pub fn Stock.new(take farm: Board) -> Stock {
+pub fn IndexedBoard.new(take farm: Board) -> IndexedBoard {
   claim result.farm == old farm
 
   var by_place = Map<Place, List<Size>>()
   for index, blade in farm.blades { by_place.get_or_insert(blade.planned, []).push(index) }
-  Stock { farm, by_place }
+  IndexedBoard { farm, by_place }
 }
 
 // A blade that could fill one position.
-data Candidate { index: Size, moment: balance.StaticMoment, effort: Int }
+data Candidate { index: Size, moment: balance.StaticMoment, handling: Int }
 
-fn Stock.candidates(self, row: Size, position: Position, source: Place) -> List<Candidate> {
+fn IndexedBoard.candidates(self, row: Size, position: Position, source: Place) -> List<Candidate> {
   claim row < @farm.turbines.size
   claim every each in result {
     each.index < @farm.blades.size
@@ -88,13 +88,13 @@ fn Stock.candidates(self, row: Size, position: Position, source: Place) -> List<
   listed = @by_place.get(source) else return []
   listed.filter(index => balance.suits(@farm.blades[index], turbine)).map(index => {
     blade = @farm.blades[index]
-    Candidate { index, moment: static_moment(blade), effort: spares.effort(blade, target) }
+    Candidate { index, moment: static_moment(blade), handling: spares.handling(blade, target) }
   })
 }
 
-// Of sets with one figure, this takes the one with the least effort. So a blade that hangs in one
+// Of sets with one figure, this takes the one with the least handling. So a blade that hangs in one
 // of the positions that it could fill keeps it.
-pub fn Stock.best_refit(self, row: Size, sources: Sources) -> Refit? {
+pub fn IndexedBoard.best_refit(self, row: Size, sources: Sources) -> Refit? {
   claim if result is some(best) {
     best.row == row and is_sound(@farm, best) and comes_from(@farm, best.set, sources)
   }
@@ -199,7 +199,7 @@ fn closest_set(
 }
 
 // Returns these three if they pass, and have a lower figure than the best, or the same for less
-// effort.
+// handling.
 fn improvement(
   best: Choice?,
   a: Candidate,
@@ -220,7 +220,8 @@ fn improvement(
 
   if a.index == b.index or a.index == c.index or b.index == c.index { return none }
   needed = if best is some(found) {
-    is_easier = a.effort + b.effort + c.effort < found.a.effort + found.b.effort + found.c.effort
+    is_easier =
+      a.handling + b.handling + c.handling < found.a.handling + found.b.handling + found.c.handling
     if is_easier { found.imbalance.units } else { found.imbalance.units - 1 }
   } else {
     tolerance.units

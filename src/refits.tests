@@ -3,7 +3,7 @@ import ./farms { blade, full_farm, move, slot }
 const yard = Sources { a: :yard, b: :yard, c: :yard }
 
 fn chosen(farm: Board, sources: Sources) -> Text {
-  best = Stock.new(farm).best_refit(0, sources) else return "none"
+  best = IndexedBoard.new(farm).best_refit(0, sources) else return "none"
   Position.all.map(position => "{farm.blades[best.set.at(position)].serial}").join(" ")
 }
 

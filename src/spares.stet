@@ -166,7 +166,7 @@ pub fn rank(farm: Board, turbine: Turbine, position: Position) -> List<Spare> {
   offered = pool.filter(index => farm.blades[index].planned is :yard)
   spares = offered.map(blade => matcher.best_set(blade))
   spares.sorted_by(spare => {
-    (shortfall(spare.rotor), effort(farm.blades[spare.blade], turbine.place(position)))
+    (shortfall(spare.rotor), handling(farm.blades[spare.blade], turbine.place(position)))
   })
 }
 
@@ -204,9 +204,9 @@ fn shortfall(rotor: Rotor) -> Int {
   if rotor.imbalance is some(net) { net.units } else { Int.max_value() }
 }
 
-// Breaks a tie. A blade that already hangs there needs no lift, and one on the ground doesn't have
-// to wait for another turbine.
-pub fn effort(blade: Blade, target: Place) -> Int {
+// How much handling this blade needs to reach that position, which breaks a tie. One that already
+// hangs there needs no lift, and one on the ground doesn't have to wait for another turbine.
+pub fn handling(blade: Blade, target: Place) -> Int {
   if blade.now == target { 0 } else if blade.now is :rotor(_) { 2 } else { 1 }
 }
 

@@ -27,17 +27,17 @@ fn fill(farm: Board, start: Board, turbine: Turbine, positions: [Position]) -> B
   places = positions.map(position => turbine.place(position))
   var passing = List<(KilogramMetres, Int, Board)>()
   for spares in fillings(farm, places.size) {
-    var after = copy start, effort = 0, keeps_positions = true
+    var after = copy start, handling = 0, keeps_positions = true
     for at, spare in spares {
       after.move(spare, places[at])
       now = farm.blades[spare].now
       if now == places[at] { continue }
       if places.has(now) { keeps_positions = false }
-      effort += if now is :rotor(_) { 2 } else { 1 }
+      handling += if now is :rotor(_) { 2 } else { 1 }
     }
 
     if keeps_positions and passing_figure(after, turbine) is some(figure) {
-      passing.push((figure, effort, after))
+      passing.push((figure, handling, after))
     }
   }
 
