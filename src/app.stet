@@ -77,8 +77,7 @@ pub fn App.blade_here(self) -> Size? {
 
 pub fn App.warn(edit self, text: Str) { @notice = Notice { text, is_warning: true } }
 
-// Every change to the board comes through here, so each can be undone. One that's refused changes
-// nothing.
+// Changes the board, with `done` as the notice. A change that's refused changes nothing.
 pub fn App.change(edit self, done: Str, apply: fn(edit Board) fails Refusal) {
   claim if fails { self == old self }
 
@@ -89,13 +88,26 @@ pub fn App.change(edit self, done: Str, apply: fn(edit Board) fails Refusal) {
     return
   }
 
-  @past.push(@survey)
-  @undone.clear()
-  @switch_to(Frozen.of(Survey.new(farm)), done)
+  next = Frozen.of(Survey.new(farm))
+  @advance_to(next, @notice_of(done, next.value))
 }
 
-fn App.switch_to(edit self, take next: Frozen<Survey>, done: Str) {
-  @notice = Notice { text: done, effect: wording.effect(@survey.value, next.value) }
+// Says what was done, and how `next` differs from the board that's shown.
+fn App.notice_of(self, done: Str, next: Survey) -> Notice {
+  Notice { text: done, effect: wording.effect(@survey.value, next) }
+}
+
+// Every new board comes through here, so each can be undone.
+fn App.advance_to(edit self, take next: Frozen<Survey>, take notice: Notice) {
+  claim @survey == old next
+
+  @past.push(@survey)
+  @undone.clear()
+  @switch_to(next, notice)
+}
+
+fn App.switch_to(edit self, take next: Frozen<Survey>, take notice: Notice) {
+  @notice = notice
   @cursor.turbine = nearest_row(@cursor.turbine, next.rotors.size)
   @cursor.yard_row =
     follow_blade(@cursor.yard_row, @survey.farm, @survey.yard, next.farm, next.yard)
@@ -131,7 +143,7 @@ pub fn App.undo(edit self) {
 
   previous = @past.pop() else return @warn("There's nothing to undo.")
   @undone.push(@survey)
-  @switch_to(previous, "Undone.")
+  @switch_to(previous, @notice_of("Undone.", previous.value))
 }
 
 pub fn App.redo(edit self) {
@@ -143,7 +155,7 @@ pub fn App.redo(edit self) {
 
   next = @undone.pop() else return @warn("There's nothing to redo.")
   @past.push(@survey)
-  @switch_to(next, "Redone.")
+  @switch_to(next, @notice_of("Redone.", next.value))
 }
 
 // The cursor goes to the new turbine, ready for its blades.
@@ -221,23 +233,17 @@ pub fn App.apply_fix(edit self, fix: Fix) {
 }
 
 pub fn App.fix_farm(edit self) {
+  // The fixes reach the board that's shown and saved.
   claim @survey.farm == quotes.fix_farm((old @survey).farm).farm
 
-  @adopt_fixes(quotes.fix_farm(@survey.farm))
-}
-
-fn App.adopt_fixes(edit self, fixed: FixedFarm) {
-  // The fixes reach the board that's shown and saved.
-  claim @survey.farm == fixed.farm
-
-  before = copy @survey
-  if fixed.farm == before.farm { return @warn("Found no fixes, so nothing changed.") }
-  @change_or_warn("", (edit farm) => farm = fixed.farm)
-  caveat = if fixed.may_miss_cheaper { "\n{wording.tangled}" } else { "" }
-  @notice = Notice {
-    text: wording.farm_fixed(before.value, @survey.value) + caveat,
-    effect: wording.extra_work(before.work, @survey.work),
-  }
+  FixedFarm { farm, may_miss_cheaper } = quotes.fix_farm(@survey.farm)
+  if farm == @survey.farm { return @warn("Found no fixes, so nothing changed.") }
+  next = Frozen.of(Survey.new(farm))
+  caveat = if may_miss_cheaper { "\n{wording.tangled}" } else { "" }
+  @advance_to(next, Notice {
+    text: wording.farm_fixed(@survey.value, next.value) + caveat,
+    effect: wording.extra_work(@survey.work, next.work),
+  })
 }
 
 pub fn App.send_to(edit self, place: Place) {
