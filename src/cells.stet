@@ -1,11 +1,11 @@
-// Draws serials and turbine names in a table. Long ones tend to differ at their ends, so one that
-// doesn't fit its column loses its start.
+// Draws the names of blades, turbines and places in a table. Long ones tend to differ at their
+// ends, so one that doesn't fit its column loses its start.
 import unicode
 import extra/term_ui as ui
 import extra/tui { Style }
 
-// The marks `before` and `after` the serial stay in sight.
-pub fn serial(text: Str, style: Style, before: Str = "", after: Str = "") {
+// Fills whatever width its column has. The marks `before` and `after` the text stay in sight.
+pub fn label(text: Str, style: Style, before: Str = "", after: Str = "") {
   ui.with_size(height: :fixed(1), (columns, _) => {
     room = columns - tui.display_width(before + after)
     ui.label("{before}{unicode.truncate_start(text, room)}{after}", style)

@@ -105,10 +105,10 @@ fn moves(moved: [Blade]) {
       ui.row(gap: 1, () => {
         ui.column(
           width: :fixed(min(serial_width, 35)),
-          () => cells.serial(blade.serial, styles.plain),
+          () => cells.label(blade.serial, styles.plain),
         )
         ui.label("to", width: :fixed(2))
-        cells.serial(blade.planned.label(), styles.plain)
+        cells.label(blade.planned.label(), styles.plain)
       })
     }
   })

@@ -77,7 +77,7 @@ fn Picker.cell(edit self, state: App, row: Size, column: Size) {
   spare = copy @ranked[row]
   blade = state.survey.farm.blades[spare.blade]
   match column {
-    0 => cells.serial(blade.serial, Style { reverse: row == @selected })
+    0 => cells.label(blade.serial, Style { reverse: row == @selected })
     1 => ui.label("{balance.rounded_moment(blade)}", align: :right)
     2 => ui.label(wording.imbalance(spare.rotor), align: :right)
     3 => {

@@ -71,13 +71,16 @@ pub type Dialog =
 
 pub data Screen { app: App, dialog: Dialog? = none }
 
+// Draws the screen and takes a key. `is_stopping` is true once a signal has asked the program to
+// stop, when there's only time for the quick keys that had already been pressed.
 pub fn show(edit screen: Screen, is_stopping: Bool = false) {
   summary(screen.app)
   panes(edit screen.app)
   details(screen.app)
   notice(screen.app.notice)
   planning_keys(edit screen)
-  fixing_keys(edit screen, is_stopping)
+  lift_list_keys(edit screen)
+  if is_stopping { quit_at_fixing_keys() } else { fixing_keys(edit screen) }
   entry_keys(edit screen)
   if ui.is_pressed(:char('?')) { screen.dialog = :help }
   if ui.is_pressed(:char('q')) { ui.quit() }
@@ -174,7 +177,7 @@ fn blade_cell(state: App, index: Size?, is_here: Bool) {
     ("", "", :usual)
   }
 
-  cells.serial(blade.serial, Style { color, reverse: is_here }, before, after)
+  cells.label(blade.serial, Style { color, reverse: is_here }, before, after)
 }
 
 fn details(state: App) {
@@ -267,14 +270,6 @@ fn planning_keys(edit screen: Screen) {
     screen.dialog = :spares(opened)
   }
 
-  if ui.is_pressed(:char('l')) {
-    screen.dialog = :lift_list(Frozen.of(report.lines(state.survey.value)), 'l')
-  }
-
-  if ui.is_pressed(:char('L')) and lifts_from_here(edit state) is some(lines) {
-    screen.dialog = :lift_list(Frozen.of(lines), 'L')
-  }
-
   if ui.is_pressed(:char('y')) { state.send_to(:yard) }
   if ui.is_pressed(:char('r')) { state.send_to(:shop) }
   if ui.is_pressed(:char('m')) { state.settle_blade() }
@@ -284,18 +279,14 @@ fn planning_keys(edit screen: Screen) {
   if ui.is_pressed(:char('U')) { state.redo() }
 }
 
-fn fixing_keys(edit screen: Screen, is_stopping: Bool) {
-  // A signal stops these. Quitting drops the keys behind them, which would now mean something else.
-  if is_stopping {
-    if ui.is_pressed(:char('f')) or ui.is_pressed(:char('F')) { ui.quit() }
-    return
+fn lift_list_keys(edit screen: Screen) {
+  if ui.is_pressed(:char('l')) {
+    screen.dialog = :lift_list(Frozen.of(report.lines(screen.app.survey.value)), 'l')
   }
 
-  if ui.is_pressed(:char('f')) and fix_list.open(edit screen.app) is some(opened) {
-    screen.dialog = :fixes(opened)
+  if ui.is_pressed(:char('L')) and lifts_from_here(edit screen.app) is some(lines) {
+    screen.dialog = :lift_list(Frozen.of(lines), 'L')
   }
-
-  if ui.is_pressed(:char('F')) { screen.app.fix_farm() }
 }
 
 // Returns none, and says why, if the cursor isn't on a rotor.
@@ -310,6 +301,19 @@ fn lifts_from_here(edit state: App) -> List<report.Line>? {
   }
 
   report.lines(state.survey.value, state.survey.farm.turbines[row].name)
+}
+
+fn fixing_keys(edit screen: Screen) {
+  if ui.is_pressed(:char('f')) and fix_list.open(edit screen.app) is some(opened) {
+    screen.dialog = :fixes(opened)
+  }
+
+  if ui.is_pressed(:char('F')) { screen.app.fix_farm() }
+}
+
+// A signal stops f and F. Quitting drops the keys behind them, which would now mean something else.
+fn quit_at_fixing_keys() {
+  if ui.is_pressed(:char('f')) or ui.is_pressed(:char('F')) { ui.quit() }
 }
 
 fn entry_keys(edit screen: Screen) {
