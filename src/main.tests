@@ -3,7 +3,7 @@ import sockets { FakeSignals }
 import system { FakeDisk, FakeEnv, FakeLog, FakeStdin, FakeStdout }
 import unix { FakeTerminal }
 import ./board
-import ./desk { down, left }
+import ./desk { down, escape, left }
 import ./farms { example_file, find, full_farm }
 
 with Env = FakeEnv { vars: Map(), arguments: ["farm.json"] },
@@ -151,6 +151,15 @@ fn run_with(options: [Str]) -> (u8, Text) {
   Stdout.out.clear()
   code = main()
   (code, Stdout.out.utf8_lossy())
+}
+
+test "README.md's walk-through prints the list that it shows" {
+  run_as_written()
+  Fs.files["farm.json"] = example_file
+  Stdin.after(1s, "{down}{left}\r\r" + "{down} {down}{left} " + "F" + "l{escape}")
+  Stdin.after(2s, "q")
+  expect main() == 0
+  expect run_with(["--lifts", "--from", "WTG-06"]) == (0, farms.fixed_example_from_wtg_06 + "\n")
 }
 
 test "--from starts the printed list at a turbine, and leaves the file as it was" {
